@@ -1,0 +1,178 @@
+// The chain reaction that one push sets off. It's worked out from the doors as they stand before
+// the push, so neither the doors that turn nor a jam depends on the order of the turning.
+import ./door { Door }
+import ./grid { Spin }
+
+// A quarter turn of the door at this place in the lobby's list.
+pub data Turn { door: Int, spin: Spin }
+
+// Two chains of strikes that start from one turn, and drive one door opposite ways. Together they
+// make a loop.
+pub data Jam { one: List<Turn>, other: List<Turn> }
+
+// The turns are in the order that their doors are struck.
+pub type Reaction = turns(List<Turn>) | jam(Jam)
+
+pub spec fn strikes_door(doors: [Door], turn: Turn, door: Int) -> Bool {
+  0 <= turn.door < doors.size
+    and 0 <= door < doors.size
+    and doors[turn.door].strikes(turn.spin, doors[door])
+}
+
+pub spec fn drives(doors: [Door], driver: Turn, driven: Turn) -> Bool {
+  strikes_door(doors, driver, driven.door) and driven.spin != driver.spin
+}
+
+// Each turn after the first is driven by the one before it.
+pub spec fn is_chain(doors: [Door], chain: [Turn]) -> Bool {
+  chain.size > 0 and every i in 1..chain.size { drives(doors, chain[i - 1], chain[i]) }
+}
+
+pub spec fn is_jam(doors: [Door], jam: Jam) -> Bool {
+  is_chain(doors, jam.one)
+    and is_chain(doors, jam.other)
+    and jam.other.size > 1
+    and jam.one[0] == jam.other[0]
+    and jam.one[jam.one.size - 1].door == jam.other[jam.other.size - 1].door
+    and jam.one[jam.one.size - 1].spin != jam.other[jam.other.size - 1].spin
+}
+
+pub spec fn turns_each_once(doors: [Door], turns: [Turn]) -> Bool {
+  every i in 0..turns.size {
+    0 <= turns[i].door < doors.size and every j in 0..i { turns[j].door != turns[i].door }
+  }
+}
+
+// Every door that this turn strikes is among the turns, going the opposite way.
+pub spec fn is_passed_on(doors: [Door], driver: Turn, turns: [Turn]) -> Bool {
+  every door in 0..doors.size {
+    if strikes_door(doors, driver, door) { turns.has(Turn { door, spin: driver.spin.reversed() }) }
+  }
+}
+
+// The pushed door turns, and so does each door that's struck, and no other.
+pub spec fn is_run(doors: [Door], push: Turn, turns: [Turn]) -> Bool {
+  turns.first() == push
+    and turns_each_once(doors, turns)
+    and (every turn in turns { is_passed_on(doors, turn, turns) })
+    and every i in 1..turns.size {
+      any j in 0..i { drives(doors, turns[j], turns[i]) }
+    }
+}
+
+// For each turn, the chain in the same place goes from the push to that turn.
+spec fn leads_to_each(doors: [Door], push: Turn, chains: [List<Turn>], turns: [Turn]) -> Bool {
+  chains.size == turns.size and every i, chain in chains {
+    is_chain(doors, chain) and chain[0] == push and chain[chain.size - 1] == turns[i]
+  }
+}
+
+pub fn react(doors: [Door], push: Turn) -> Reaction {
+  require 0 <= push.door < doors.size
+  claim if result is :turns(turns) { is_run(doors, push, turns) }
+  claim if result is :jam(jam) { is_jam(doors, jam) and jam.one[0] == push }
+
+  var turns: List<Turn> = [push], chains: List<List<Turn>> = [[push]]
+  var done = 0
+  while done < turns.size {
+    invariant leads_to_each(doors, push, chains, turns)
+
+    invariant every i in 0..done { is_passed_on(doors, turns[i], turns) }
+
+    driver = turns[done]
+    for door in 0..doors.size {
+      invariant leads_to_each(doors, push, chains, turns)
+
+      invariant turns[done] == driver
+        and every i in 0..done { is_passed_on(doors, turns[i], turns) }
+      invariant every struck in 0..door {
+        if strikes_door(doors, driver, struck) {
+          turns.has(Turn { door: struck, spin: driver.spin.reversed() })
+        }
+      }
+
+      if not doors[driver.door].strikes(driver.spin, doors[door]) { continue }
+      driven = Turn { door, spin: driver.spin.reversed() }
+      chain = chains[done] + [driven]
+      if turns.find_where(turn => turn.door == door) is some(earlier) {
+        if turns[earlier] != driven { return :jam(Jam { one: chains[earlier], other: chain }) }
+      } else {
+        turns.push(driven)
+        chains.push(chain)
+      }
+    }
+
+    done += 1
+  }
+
+  :turns(turns)
+}
+
+// The same jam, without the doors that only passed the push along to the loop.
+pub fn Jam.from_fork(self) -> Jam {
+  var fork = 0
+  while fork + 1 < min(@one.size, @other.size - 1) and @one[fork + 1] == @other[fork + 1] {
+    fork += 1
+  }
+
+  Jam { one: @one[fork..], other: @other[fork..] }
+}
+
+// The door that's driven both ways.
+pub fn Jam.torn_door(self) -> Int { @one[@one.size - 1].door }
+
+// The turns in order round the loop: out along one chain, and back along the other.
+pub fn Jam.ring(self) -> List<Turn> { @one + @other[1..@other.size - 1].reversed() }
+
+// No push could be both played out and jammed, so `react` has only one right answer.
+pub proof fn jams_are_unavoidable(doors: [Door], push: Turn, turns: [Turn], jam: Jam) {
+  require is_jam(doors, jam) and jam.one[0] == push
+  claim not is_run(doors, push, turns)
+
+  if is_run(doors, push, turns) {
+    run_follows_chain(doors, push, turns, jam.one, jam.one.size - 1)
+    run_follows_chain(doors, push, turns, jam.other, jam.other.size - 1)
+  }
+}
+
+proof fn run_follows_chain(doors: [Door], push: Turn, turns: [Turn], chain: [Turn], at: Int) {
+  require is_run(doors, push, turns) and is_chain(doors, chain) and chain[0] == push
+  require 0 <= at < chain.size
+  claim turns.has(chain[at])
+
+  if at > 0 { run_follows_chain(doors, push, turns, chain, at - 1) }
+}
+
+pub spec fn are_linked(doors: [Door], one: Turn, other: Turn) -> Bool {
+  strikes_door(doors, one, other.door) or strikes_door(doors, other, one.door)
+}
+
+pub proof fn trimming_keeps_the_jam(doors: [Door], jam: Jam) {
+  require is_jam(doors, jam)
+  claim is_jam(doors, jam.from_fork()) and jam.from_fork().torn_door() == jam.torn_door()
+}
+
+// The doors that are blamed make a closed loop through the torn door. Their number is odd, which is
+// why they can't all turn the opposite way to their neighbors.
+pub proof fn blames_an_odd_loop(doors: [Door], jam: Jam) {
+  require is_jam(doors, jam)
+
+  claim if jam.ring() returns ring {
+    ring[jam.one.size - 1].door == jam.torn_door() and ring.size % 2 == 1
+  }
+
+  claim if jam.ring() returns ring {
+    are_linked(doors, ring[ring.size - 1], ring[0])
+      and every i in 1..ring.size { are_linked(doors, ring[i - 1], ring[i]) }
+  }
+
+  spins_alternate(doors, jam.one, jam.one.size - 1)
+  spins_alternate(doors, jam.other, jam.other.size - 1)
+}
+
+proof fn spins_alternate(doors: [Door], chain: [Turn], at: Int) {
+  require is_chain(doors, chain) and 0 <= at < chain.size
+  claim (chain[at].spin == chain[0].spin) == (at % 2 == 0)
+
+  if at > 0 { spins_alternate(doors, chain, at - 1) }
+}
