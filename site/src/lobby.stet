@@ -1,0 +1,203 @@
+// A lobby, and the two things that the bellhop can do in it: walk and push.
+import ./chain { Reaction, Turn }
+import ./door { Door }
+import ./grid { Cell, Heading, Spin }
+
+pub type Party = sapphire | jade | amethyst
+pub type Kind = guest | suitcase
+
+// Someone or something to deliver. Once it has gone up in its elevator, it takes no room.
+pub data Load { kind: Kind, party: Party, cell: Cell, is_delivered: Bool = false }
+pub data Elevator { party: Party, cell: Cell }
+
+pub type Lobby {
+  pub readonly doors: List<Door>,
+  pub readonly elevators: List<Elevator>,
+  pub readonly loads: List<Load>,
+  pub readonly bellhop: Cell,
+}
+  claim stand_apart(@doors)
+  claim nobody_shares(@loads, @bellhop)
+  claim is_floor(@doors, @bellhop) and every load in @loads { is_floor(@doors, load.cell) }
+  // Nobody has left by the wrong elevator.
+  claim every load in @loads {
+    if load.is_delivered { is_at_elevator(@elevators, load) }
+  }
+
+pub fn stand_apart(doors: [Door]) -> Bool {
+  every i in 0..doors.size {
+    every j in 0..i { doors[i].pivot != doors[j].pivot }
+  }
+}
+
+pub fn nobody_shares(loads: [Load], bellhop: Cell) -> Bool {
+  every i in 0..loads.size {
+    loads[i].is_delivered
+      or (loads[i].cell != bellhop
+        and every j in 0..i { loads[j].is_delivered or loads[j].cell != loads[i].cell })
+  }
+}
+
+// There's no floor but what the doors sweep.
+pub fn is_floor(doors: [Door], cell: Cell) -> Bool { doors.any(door => door.covers(cell)) }
+
+pub fn is_at_elevator(elevators: [Elevator], load: Load) -> Bool {
+  elevators.has(Elevator { party: load.party, cell: load.cell })
+}
+
+// This is none if two things are in one place, someone is off the floor, or a load is delivered.
+pub fn Lobby.of(
+  take doors: List<Door>,
+  take elevators: List<Elevator>,
+  take loads: List<Load>,
+  bellhop: Cell,
+) -> Lobby? {
+  if not (stand_apart(doors) and nobody_shares(loads, bellhop) and is_floor(doors, bellhop)) {
+    return none
+  }
+
+  if loads.any(load => load.is_delivered or not is_floor(doors, load.cell)) { return none }
+  Lobby { doors, elevators, loads, bellhop }
+}
+
+pub fn Lobby.is_cleared(self) -> Bool { @loads.all(load => load.is_delivered) }
+
+pub fn Lobby.load_on(self, cell: Cell) -> Load? {
+  @loads.first_where(load => not load.is_delivered and load.cell == cell)
+}
+
+// Whether the bellhop could walk one step from this cell.
+pub fn Lobby.is_open(self, from: Cell, heading: Heading) -> Bool {
+  to = from.next(heading)
+  is_floor(@doors, to) and @load_on(to) is none and @turn_by(from, heading) is none
+}
+
+// The turn that a push from this cell starts, or none if there's no wing on that side of it.
+pub fn Lobby.turn_by(self, from: Cell, heading: Heading) -> Turn? {
+  claim (result is none) == every door in @doors { not door.blocks(from, heading) }
+  claim if result is some(turn) {
+    0 <= turn.door < @doors.size
+      and @doors[turn.door].blocks(from, heading)
+      and @doors[turn.door].carry(from, turn.spin) == from.next(heading)
+  }
+
+  door = try @doors.find_where(door => door.blocks(from, heading))
+  Turn { door, spin: @doors[door].spin_toward(from, heading) }
+}
+
+pub fn Lobby.walk(edit self, heading: Heading) -> Bool {
+  spec to = (old @bellhop).next(heading)
+  claim result
+    == (is_floor(@doors, to)
+      and (every door in @doors { not door.blocks(old @bellhop, heading) })
+      and every load in @loads { load.is_delivered or load.cell != to })
+  claim @bellhop == if result { to } else { old @bellhop }
+  claim @doors == old @doors and @loads == old @loads and @elevators == old @elevators
+
+  if not @is_open(@bellhop, heading) { return false }
+  @bellhop = @bellhop.next(heading)
+  true
+}
+
+// Turns one door, with everything that stands in it. A push does this for each door in its chain.
+pub fn Lobby.turn(edit self, turn: Turn) {
+  require 0 <= turn.door < @doors.size
+  spec turning = old @doors[turn.door]
+  claim @doors.size == old @doors.size and every i, door in old @doors {
+    @doors[i] == if i == turn.door { door.turned(turn.spin) } else { door }
+  }
+
+  claim @bellhop == turning.carry(old @bellhop, turn.spin)
+  claim @loads == (old @loads).map(load => load.carried(turning, turn.spin))
+  claim @elevators == old @elevators
+
+  door = @doors[turn.door]
+  @bellhop = door.carry(@bellhop, turn.spin)
+  @loads = @loads.map(load => load.carried(door, turn.spin))
+  @doors[turn.door] = door.turned(turn.spin)
+}
+
+pub fn Load.carried(self, door: Door, spin: Spin) -> Load {
+  if @is_delivered { self } else { Load { ..self, cell: door.carry(@cell, spin) } }
+}
+
+// Everyone who's standing on their own elevator goes up in it.
+pub fn Lobby.deliver(edit self) {
+  claim @loads
+    == (old @loads).map(load => Load { ..load, is_delivered: is_at_elevator(@elevators, load) })
+  claim @doors == old @doors and @bellhop == old @bellhop and @elevators == old @elevators
+
+  @loads = @loads.map(load => Load { ..load, is_delivered: is_at_elevator(@elevators, load) })
+}
+
+// The bellhop leans on the wing that's on this side of him. The result is none if there isn't one.
+pub fn Lobby.push(edit self, heading: Heading) -> Reaction? {
+  claim result
+    == (old self).turn_by(old @bellhop, heading).map(turn => chain.react(old @doors, turn))
+
+  // A jam stops the whole move.
+  claim result is some(:turns(_)) or identical(self, old self)
+
+  // Each door in the chain makes exactly one quarter turn, and the others stay as they were.
+  claim if result is some(:turns(turns)) { have_turned(old @doors, @doors, turns) }
+
+  // People and luggage move only as those turns carry them, which takes nobody across a wing.
+  claim if result is some(:turns(turns)) { have_ridden(old self, self, turns) }
+
+  // Nobody is lost, and nobody is left standing on their own elevator.
+  claim are_same_loads(old @loads, @loads) and @elevators == old @elevators
+  claim if result is some(:turns(_)) {
+    every load in @loads { load.is_delivered == is_at_elevator(@elevators, load) }
+  }
+
+  reaction = chain.react(@doors, try @turn_by(@bellhop, heading))
+  if reaction is :turns(turns) {
+    for at, turn in turns {
+      invariant have_turned(old @doors, @doors, turns[..at])
+      invariant are_same_loads(old @loads, @loads) and @elevators == old @elevators
+      invariant have_ridden(old self, self, turns[..at])
+      invariant every i, load in old @loads { @loads[i].is_delivered == load.is_delivered }
+
+      @turn(turn)
+      prove every from: Cell {
+        ride(old @doors, turns[..at + 1], from)
+          == (old @doors)[turn.door].carry(ride(old @doors, turns[..at], from), turn.spin)
+      }
+    }
+
+    @deliver()
+  }
+
+  reaction
+}
+
+pub spec fn have_turned(before: [Door], after: [Door], turns: [Turn]) -> Bool {
+  after.size == before.size and every door in 0..before.size {
+    (every turn in turns {
+      if turn.door == door { after[door] == before[door].turned(turn.spin) }
+    }) and (after[door] == before[door] or any turn in turns { turn.door == door })
+  }
+}
+
+// Where these turns take someone, one after another.
+pub spec fn ride(doors: [Door], turns: [Turn], from: Cell) -> Cell {
+  last = turns.last() else return from
+  door = doors.get(last.door) else return from
+  door.carry(ride(doors, turns[..turns.size - 1], from), last.spin)
+}
+
+pub spec fn have_ridden(before: Lobby, after: Lobby, turns: [Turn]) -> Bool {
+  after.bellhop == ride(before.doors, turns, before.bellhop)
+    and after.loads.size == before.loads.size
+    and every i, load in before.loads {
+      load.is_delivered or after.loads[i].cell == ride(before.doors, turns, load.cell)
+    }
+}
+
+pub spec fn are_same_loads(before: [Load], after: [Load]) -> Bool {
+  after.size == before.size and every i, load in before {
+    after[i].kind == load.kind
+      and after[i].party == load.party
+      and if load.is_delivered { after[i] == load }
+  }
+}
