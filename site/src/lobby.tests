@@ -1,6 +1,4 @@
-import ./plan
-
-fn lobby_of(drawing: Str) -> Lobby { plan.read(drawing) else panic("that isn't a lobby") }
+import ./helpers { lobby_of }
 
 fn cells_of(lobby: Lobby) -> List<(Int, Int)> {
   lobby.loads.map(load => (load.cell.x, load.cell.y))
