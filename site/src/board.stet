@@ -1,0 +1,65 @@
+// The drawing of a lobby, from the floor up.
+import ./figures
+import ./layout
+import ./lobby { Lobby }
+import ./words
+
+// The marble, the doors' carpets, the elevators and the studs.
+pub view Ground(lobby: Lobby) {
+  live cells = layout.floor_cells(lobby.doors)
+  live outline = @cells.map(cell => "M{cell.x * 100} {cell.y * 100}h100v100h-100Z").join("")
+
+  <path class="outer-trim" d={@outline}/>
+  <path class="inner-gap" d={@outline}/>
+  <path class="inner-trim" d={@outline}/>
+  for cell in @cells key (cell.x, cell.y) {
+    <rect
+      class="tile"
+      class.shaded={(cell.x + cell.y) % 2 == 0}
+      x={cell.x * 100}
+      y={cell.y * 100}
+      width="100"
+      height="100"
+    />
+  }
+  for i, door in lobby.doors key i {
+    <g transform={layout.point_of(door.pivot).translation()}><figures.Turntable/></g>
+  }
+  for i, elevator in lobby.elevators key i {
+    <g
+      data-elevator={elevator.party.name}
+      transform={layout.center_of(elevator.cell).translation()}
+    >
+      <figures.Elevator party={elevator.party}/>
+    </g>
+  }
+  for stud in layout.studs(lobby.doors) key (stud.x, stud.y) {
+    <circle class="stud" r="9" transform={layout.point_of(stud).translation()}/>
+  }
+}
+
+// The doors, and everyone among them.
+pub view Pieces(lobby: Lobby) {
+  for i, door in lobby.doors key i {
+    <g data-door={words.door_letter(i)} transform={layout.point_of(door.pivot).translation()}>
+      <g class="wings" transform="rotate({layout.degrees_of(door.facing).to_fixed(1)})">
+        <figures.Wings door={door}/>
+      </g>
+      <figures.Hub letter={words.door_letter(i)}/>
+    </g>
+  }
+  for i, load in lobby.loads key i {
+    if load.is_delivered { continue }
+    <g
+      class="load"
+      role="img"
+      aria-label={words.load_name(load)}
+      transform={layout.center_of(load.cell).translation()}
+    >
+      <figures.Load kind={load.kind} party={load.party}/>
+    </g>
+  }
+  <g role="img" aria-label="The bellhop" transform={layout.center_of(lobby.bellhop).translation()}>
+    <figures.Bellhop/>
+  </g>
+}
