@@ -7,6 +7,7 @@
   --night: #0c1d1f;
   --ink: #1c2326;
   --cream: #f7eeda;
+  --cream-dim: #c9c2ad;
   --brass: #d4a94f;
   --brass-light: #f3d88e;
   --brass-dark: #8a6724;
@@ -17,4 +18,21 @@
   --font-heading: "Didot", "Bodoni MT", "Playfair Display", Georgia, "Liberation Serif", serif;
 }
 
-body { background: var(--night); color: var(--cream) }
+body {
+  background:
+    radial-gradient(ellipse at 60% 50%, rgb(38 84 80 / .5), transparent 65%) fixed,
+    repeating-conic-gradient(from 0deg at 60% 125%, #0c1d1f 0 3deg, #0e2224 3deg 6deg) fixed;
+  color: var(--cream);
+}
+
+h1, h2, h3, p { margin: 0 }
+
+.eyebrow { color: var(--brass); font-size: .72rem; letter-spacing: .2em; text-transform: uppercase }
+
+button:not(.plain, .primary, .ghost) {
+  border: 1px solid var(--brass-dark);
+  background: #132b2c;
+  color: var(--cream);
+
+  &:hover:enabled { border-color: var(--brass-light); background: #1b3a3a }
+}

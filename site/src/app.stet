@@ -1,19 +1,14 @@
-import ./board
-import ./floors
-import ./layout
+// The Revolving Hotel: a puzzle of interlocking revolving doors.
+import ./directory { Directory }
+import ./keys
+import ./stage { Stage }
 
 view Page() {
-  <main>
-    for floor in floors.all {
-      <svg
-        width="400"
-        viewBox={layout.view_box(floor.lobby())}
-        role="group"
-        aria-label={floor.name}
-      >
-        <board.Ground lobby={floor.lobby()}/>
-        <board.Pieces lobby={floor.lobby()}/>
-      </svg>
-    }
-  </main>
+  <div class="hotel dark" on.keydown={keys.press(event)}>
+    <header class="marquee">
+      <h1><small>"The"</small>" Revolving Hotel"</h1>
+    </header>
+    <main><Stage/></main>
+    <aside><Directory/></aside>
+  </div>
 }

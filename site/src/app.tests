@@ -1,10 +1,73 @@
-import test_tabs { css, open_tab }
+import test_tabs { css, open_tab, role, wait }
+import ./steps { angle_of, click_push, open_floor, place_of, press_all, report, score }
 
 with test_tabs
 
-test "each door is drawn with its own number of wings" {
+test "a floor is drawn as its plan has it" {
+  tab = open_floor(3)
+  expect tab.texts(css("h2")) == ["The Gallery"] and tab.count(css(".tile")) == 12
+  expect ["A", "B", "C"].map(door => tab.count(css("[data-door={door}] .wing"))) == [4, 2, 4]
+  expect tab.count(css(".stud")) == 2
+  expect place_of(tab, "The bellhop") == (50.0, 150.0)
+  expect place_of(tab, "Colonel Sapphire") == (350.0, 150.0)
+  expect place_of(tab, "Madame Jade") == (550.0, 50.0)
+  expect tab.attribute(css("[data-elevator=jade]"), "transform") == "translate(450.0 150.0)"
+}
+
+test "an arrow's push turns its door, and the struck door the other way" {
+  tab = open_floor(2)
+  expect tab.count(css(".handle")) == 4
+  click_push(tab, "B counterclockwise from column 2, row 2")
+  expect (angle_of(tab, "A"), angle_of(tab, "B")) == (90.0, 270.0)
+  expect place_of(tab, "Colonel Sapphire") == (250.0, 150.0)
+  expect place_of(tab, "The bellhop") == (150.0, 250.0)
+  expect report(tab) == "Door B set off A." and score(tab)[..2] == ["1", "2"]
+}
+
+test "the keys walk for free, and push when there's a wing in the way" {
+  tab = open_floor(3)
+  press_all(tab, "right")
+  expect report(tab) == "Door A turned alone."
+  press_all(tab, "d")
+  expect place_of(tab, "The bellhop") == (250.0, 150.0) and score(tab)[0] == "1"
+  press_all(tab, "right")
+  expect report(tab) == "Door B set off A and C." and score(tab)[0] == "2"
+}
+
+test "a held key stops at a wing" {
+  tab = open_floor(3)
+  tab.key_down("right")
+  for _ in 0..5 { tab.key_repeat("right") }
+  wait(4s)
+  expect place_of(tab, "The bellhop") == (250.0, 150.0) and score(tab)[0] == "1"
+}
+
+test "a click on the floor walks there, or says why not" {
+  tab = open_floor(5)
+  tab.click(css(".tile[x='200'][y='0']"))
+  wait(2s)
+  expect place_of(tab, "The bellhop") == (250.0, 50.0) and score(tab)[0] == "0"
+  tab.click(css(".tile[x='0'][y='100']"))
+  expect report(tab) == "The bellhop can't walk there from here."
+}
+
+test "a guest can't be walked through" {
+  tab = open_floor(8)
+  press_all(tab, "down")
+  expect report(tab) == "Colonel Sapphire is in the way, and only moves by door."
+  expect place_of(tab, "The bellhop") == (250.0, 50.0)
+}
+
+test "Undo, Redo and Restart move the drawing and the count" {
   tab = open_tab("/")
-  expect tab.count(css("[aria-label='The Gallery'] [data-door=A] .wing")) == 4
-  expect tab.count(css("[aria-label='The Gallery'] [data-door=B] .wing")) == 2
-  expect tab.count(css("[aria-label='The Cloakroom'] [data-door=A] .wing")) == 3
+  expect tab.is_disabled("Undo") and tab.is_disabled("Redo") and tab.is_disabled("Restart")
+  press_all(tab, "right")
+  tab.click("Undo")
+  expect place_of(tab, "Colonel Sapphire") == (150.0, 50.0) and score(tab)[0] == "0"
+  tab.click("Redo")
+  expect place_of(tab, "Colonel Sapphire") == (150.0, 150.0) and score(tab)[0] == "1"
+  tab.click("Restart")
+  expect place_of(tab, "Colonel Sapphire") == (150.0, 50.0) and score(tab)[0] == "0"
+  press_all(tab, "z")
+  expect score(tab)[0] == "1"
 }

@@ -1,11 +1,12 @@
 // The drawing of a lobby, from the floor up.
 import ./figures
+import ./grid { Cell }
 import ./layout
 import ./lobby { Lobby }
 import ./words
 
-// The marble, the doors' carpets, the elevators and the studs.
-pub view Ground(lobby: Lobby) {
+// The marble, the doors' carpets, the elevators and the studs. A click on a cell picks it.
+pub view Ground(lobby: Lobby, on.pick: Cell) {
   live cells = layout.floor_cells(lobby.doors)
   live outline = @cells.map(cell => "M{cell.x * 100} {cell.y * 100}h100v100h-100Z").join("")
 
@@ -20,6 +21,7 @@ pub view Ground(lobby: Lobby) {
       y={cell.y * 100}
       width="100"
       height="100"
+      on.click={on.pick(cell)}
     />
   }
   for i, door in lobby.doors key i {

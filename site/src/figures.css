@@ -27,6 +27,6 @@
 
 .frame { fill: var(--ink) }
 .glass { fill: #a9e2e0 }
-.tip { fill: var(--brass); stroke: var(--ink); stroke-width: 2.5 }
+.tip { fill: var(--ink) }
 .hub { fill: var(--ink); stroke: var(--brass); stroke-width: 3 }
 .letter { fill: var(--brass-light); font: 700 16px var(--font-heading); text-anchor: middle }

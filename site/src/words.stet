@@ -1,5 +1,9 @@
 // What the page calls things.
-import ./lobby { Load, Party }
+import ./chain { Jam, Turn }
+import ./game { Outcome }
+import ./grid { Cell }
+import ./lobby { Load, Lobby, Party }
+import ./reach { Push }
 
 pub fn door_letter(door: Int) -> Text { "{Char(u8(65 + door))}" }
 
@@ -13,5 +17,47 @@ pub fn load_name(load: Load) -> Text {
   match load.kind {
     :guest => guest_name(load.party)
     :suitcase => "{guest_name(load.party)}'s suitcase"
+  }
+}
+
+// Such as "A, B and C".
+pub fn series(items: [Text]) -> Text {
+  last = items.last() else return ""
+  if items.size == 1 { last } else { "{items[..items.size - 1].join(", ")} and {last}" }
+}
+
+pub fn place(cell: Cell) -> Text { "column {cell.x + 1}, row {cell.y + 1}" }
+
+pub fn push_name(push: Push, turn: Turn) -> Text {
+  "Push door {door_letter(turn.door)} {turn.spin.name} from {place(push.from)}"
+}
+
+pub fn jam_report(jam: Jam) -> Text {
+  letters = jam.ring().map(turn => door_letter(turn.door)).sorted()
+  "Doors {series(letters)} make a loop that drives {door_letter(jam.torn_door())} both ways."
+}
+
+pub fn turn_report(turns: [Turn]) -> Text {
+  letters = turns.map(turn => door_letter(turn.door))
+  if letters.size == 1 { return "Door {letters[0]} turned alone." }
+  "Door {letters[0]} set off {series(letters[1..])}."
+}
+
+// Who went up between one lobby and the next, or "" if nobody did.
+pub fn delivery_report(before: Lobby, after: Lobby) -> Text {
+  var names = List<Text>()
+  for i, load in after.loads {
+    if load.is_delivered and not before.loads[i].is_delivered { names.push(load_name(load)) }
+  }
+
+  if names.is_empty() { "" } else { " {series(names)} went up." }
+}
+
+pub fn outcome_report(outcome: Outcome, before: Lobby, after: Lobby) -> Text {
+  match outcome {
+    :pushed(turns) => turn_report(turns) + delivery_report(before, after)
+    :jammed(jam) => "Jammed! {jam_report(jam)}"
+    :bumped(load) => "{load_name(load)} is in the way, and only moves by door."
+    :walked | :stayed => ""
   }
 }

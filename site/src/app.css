@@ -1,0 +1,38 @@
+.hotel {
+  display: grid;
+  grid-template: "marquee stage" auto "panel stage" 1fr / 15.5rem minmax(0, 1fr);
+  gap: 1.4rem clamp(1.8rem, 4vw, 3.5rem);
+  box-sizing: border-box;
+  max-width: 84rem;
+  min-height: 100dvh;
+  margin-inline: auto;
+  padding: 1.5rem clamp(1.2rem, 3vw, 2.5rem);
+  background: none;
+  color: var(--cream);
+  outline: none;
+}
+
+main { grid-area: stage; display: grid }
+aside { grid-area: panel; padding: 5px }
+.marquee { grid-area: marquee; display: grid; justify-items: center; gap: .5rem }
+
+h1 {
+  color: var(--brass-light);
+  font-size: 1.85rem;
+  font-weight: 400;
+  letter-spacing: .13em;
+  line-height: 1.1;
+  text-align: center;
+  text-transform: uppercase;
+}
+
+h1 small { display: flex; align-items: center; gap: .7rem; margin-bottom: .2rem; color: var(--brass); font-size: .8rem }
+h1 small::before, h1 small::after { content: ""; flex: 1; border-top: 3px double var(--brass-dark) }
+
+@media (max-width: 760px) {
+  .hotel { grid-template: "marquee" auto "stage" auto "panel" 1fr / minmax(0, 1fr); gap: .9rem; padding: .7rem .9rem 1.5rem }
+  .marquee { display: flex; align-items: center; justify-content: space-between }
+  h1 { font-size: .95rem; text-align: left }
+  h1 small { display: inline; color: inherit; font-size: inherit }
+  h1 small::before, h1 small::after { content: none }
+}

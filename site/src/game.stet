@@ -1,0 +1,52 @@
+// One attempt at a floor: the lobby as it stands, the pushes so far, and the way back.
+import extra/undo
+import ./chain { Jam, Turn }
+import ./grid { Heading }
+import ./lobby { Load, Lobby }
+
+pub data Position { lobby: Lobby, pushes: Int = 0 }
+
+// What came of trying to go one way.
+pub type Outcome = walked | pushed(List<Turn>) | jammed(Jam) | bumped(Load) | stayed
+
+pub type Game { start: Position, pub readonly now: Position, history: undo.History<Position> }
+
+pub fn Game.new(lobby: Lobby) -> Game {
+  Game { start: Position { lobby }, now: Position { lobby }, history: undo.History<Position>.new() }
+}
+
+// The bellhop pushes if there's a wing that way, and otherwise tries to walk.
+pub fn Game.go(edit self, heading: Heading) -> Outcome {
+  // Walking is free, and so is a jam.
+  claim @now.pushes == old @now.pushes + if result is :pushed(_) { 1 } else { 0 }
+  claim result is :walked | :pushed(_) or identical(@now, old @now)
+
+  if @now.lobby.is_cleared() { return :stayed }
+  if @now.lobby.walk(heading) { return :walked }
+  before = copy @now
+  match @now.lobby.push(heading) {
+    some(:turns(turns)) => {
+      @now.pushes += 1
+      @history.record(before)
+      :pushed(turns)
+    }
+    some(:jam(jam)) => :jammed(jam.from_fork())
+    none => if @now.lobby.load_on(@now.lobby.bellhop.next(heading)) is some(load) {
+      :bumped(load)
+    } else {
+      :stayed
+    }
+  }
+}
+
+pub fn Game.can_undo(self) -> Bool { @history.can_undo() }
+pub fn Game.can_redo(self) -> Bool { @history.can_redo() }
+pub fn Game.can_restart(self) -> Bool { @now.pushes > 0 }
+
+pub fn Game.undo(edit self) { @history.undo(edit @now) }
+pub fn Game.redo(edit self) { @history.redo(edit @now) }
+
+// Starting over is a step like any other, so a slip of the finger can be undone.
+pub fn Game.restart(edit self) {
+  if @can_restart() { @history.record(replace(edit @now, @start)) }
+}

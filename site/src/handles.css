@@ -1,0 +1,14 @@
+.handle { cursor: pointer; outline: none }
+.target { fill: transparent }
+
+.arrow {
+  fill: #ff9d1c;
+  stroke: var(--ink);
+  stroke-width: 2.5;
+  stroke-linejoin: round;
+  transform-origin: 0 -40px;
+  transition: scale .12s, fill .12s;
+}
+
+.handle:hover .arrow, .handle:focus-visible .arrow { scale: 1.45; fill: #fff }
+.handle:focus-visible .target { fill: rgb(255 157 28 / .3); stroke: var(--ink); stroke-width: 2 }

@@ -1,0 +1,38 @@
+// The arrows on the wings that the bellhop can reach. Each one is a button that makes its push.
+import ./layout
+import ./lobby { Lobby }
+import ./reach { Push }
+import ./words
+
+pub view Handles(lobby: Lobby, on.push: Push) {
+  live pushes = reach.pushes(lobby)
+
+  for push in @pushes key (push.from.x, push.from.y, push.heading) {
+    turn = lobby.turn_by(push.from, push.heading) else continue
+    is_shared =
+      @pushes.has(Push { from: push.from.next(push.heading), heading: push.heading.reversed() })
+    <g
+      class="handle"
+      role="button"
+      tabindex="0"
+      aria-label={words.push_name(push, turn)}
+      transform="{layout.center_of(push.from).translation()} rotate({layout.degrees_of(push.heading)})"
+      on.click={on.push(push)}
+      on.keydown.enter={on.push(push)}
+      on.keydown.space.prevent={on.push(push)}
+    >
+      // The target reaches over the wing, unless that can be pushed from its other side too.
+      <path
+        class="target"
+        d={
+          if is_shared {
+            "M-12 -12H12L48 -50H-48Z"
+          } else {
+            "M-12 -12H12L48 -50L24 -76H-24L-48 -50Z"
+          }
+        }
+      />
+      <path class="arrow" d="M0 -50L14 -32L0 -36L-14 -32Z"/>
+    </g>
+  }
+}

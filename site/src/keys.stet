@@ -1,0 +1,41 @@
+// The keyboard. One list feeds both the keys and the help that describes them.
+import widgets/shortcuts { Command }
+import ./grid { Heading }
+import ./play
+
+pub type Order = go(Heading) | undo | redo | restart
+
+pub const commands: List<Command<Order>> = [
+  Command { id: :go(:north), label: "Walk or push north", keys: "up" },
+  Command { id: :go(:east), label: "Walk or push east", keys: "right" },
+  Command { id: :go(:south), label: "Walk or push south", keys: "down" },
+  Command { id: :go(:west), label: "Walk or push west", keys: "left" },
+  Command { id: :undo, label: "Undo", keys: "z" },
+  Command { id: :redo, label: "Redo", keys: "y" },
+  Command { id: :restart, label: "Restart", keys: "r" },
+]
+
+// The keys that people try out of habit work too.
+const habits: List<Command<Order>> = [
+  Command { id: :go(:north), label: "", keys: "w" },
+  Command { id: :go(:east), label: "", keys: "d" },
+  Command { id: :go(:south), label: "", keys: "s" },
+  Command { id: :go(:west), label: "", keys: "a" },
+  Command { id: :undo, label: "", keys: "mod+z" },
+  Command { id: :redo, label: "", keys: "mod+shift+z" },
+]
+
+var listener = shortcuts.Listener()
+
+pub fn press(event: KeyEvent) {
+  order = @listener.press(event, commands + habits) else return
+  match order {
+    // A key that's held down walks him up to a wing, but doesn't spend a push on it.
+    :go(heading) => if not event.repeat or play.lobby.is_open(play.lobby.bellhop, heading) {
+      play.go(heading)
+    }
+    :undo => play.undo()
+    :redo => play.redo()
+    :restart => play.restart()
+  }
+}

@@ -1,0 +1,44 @@
+.stage {
+  display: grid;
+  grid-template: auto minmax(16rem, 1fr) auto auto / minmax(0, 1fr);
+  gap: .6rem;
+  min-height: 0;
+}
+
+header { display: grid; grid-template-columns: 1fr auto; gap: .3rem 1.5rem; align-items: end }
+hgroup { display: grid; gap: 0 }
+h2 { font-family: var(--font-heading); font-size: clamp(1.45rem, 3vw, 2.2rem); font-weight: 400; line-height: 1.1 }
+.story { grid-column: 1 / -1; color: var(--cream-dim); font-size: 1.02rem }
+
+.score { display: flex; margin: 0; text-align: center }
+.score div { padding-inline: clamp(.55rem, 1.6vw, 1.1rem) }
+.score div + div { border-left: 1px solid var(--brass-dark) }
+.score div:last-child { padding-right: 0 }
+.score dt { color: var(--brass); font-size: .68rem; letter-spacing: .14em; text-transform: uppercase }
+.score dd { margin: 0; font-size: clamp(1.4rem, 3vw, 1.9rem); line-height: 1.15; font-variant-numeric: tabular-nums }
+.score dd.over { color: #ffb25e }
+
+.room { position: relative; outline: none }
+
+.room > svg {
+  position: absolute;
+  inset: 0;
+  width: 100%;
+  height: 100%;
+  overflow: visible;
+  user-select: none;
+  touch-action: manipulation;
+  -webkit-tap-highlight-color: transparent;
+}
+
+/* The line keeps its height while it's empty, so that the lobby never changes size. */
+.report { min-height: 1.5em; text-align: center; text-wrap: balance; font-size: 1.02rem }
+.controls { display: flex; justify-content: center; gap: .5rem }
+
+@media (max-width: 760px) {
+  .stage { grid-template-rows: auto min(100vw, 56dvh) auto auto }
+  .story, .report { font-size: .92rem }
+  .report { min-height: 3em }
+  .controls { gap: .35rem }
+  .controls button { flex: 1; min-height: 2.75rem; padding-inline: .3rem }
+}

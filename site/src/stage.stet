@@ -1,0 +1,56 @@
+// The floor that's being played: its heading, its lobby, and the controls under it.
+import icons { Icon }
+import ./board
+import ./handles { Handles }
+import ./layout
+import ./play
+
+pub view Stage() {
+  <section class="stage">
+    <header>
+      <hgroup>
+        <p class="eyebrow">"Floor {play.floor.number}"</p>
+        <h2>{play.floor.name}</h2>
+      </hgroup>
+      <Score/>
+      <p class="story">{play.floor.story}</p>
+    </header>
+    <div class="room" tabindex="-1"><Room/></div>
+    <p class="report" role="status">{play.report}</p>
+    <Controls/>
+  </section>
+}
+
+view Score() {
+  <dl class="score">
+    <div>
+      <dt>"Pushes"</dt>
+      <dd class.over={play.game.now.pushes > play.floor.par}>{play.game.now.pushes}</dd>
+    </div>
+    <div><dt>"Par"</dt><dd>{play.floor.par}</dd></div>
+  </dl>
+}
+
+view Room() {
+  <svg viewBox={layout.view_box(play.lobby)} role="group" aria-label="The lobby">
+    <board.Ground lobby={play.lobby} on.pick={_ = play.walk_to(value)}/>
+    <board.Pieces lobby={play.lobby}/>
+    if not play.lobby.is_cleared() {
+      <Handles lobby={play.lobby} on.push={play.make_push(value)}/>
+    }
+  </svg>
+}
+
+view Controls() {
+  <div class="controls">
+    <button disabled={not play.game.can_undo()} on.click={play.undo()}>
+      <Icon name={icons.undo_2}/>"Undo"
+    </button>
+    <button disabled={not play.game.can_redo()} on.click={play.redo()}>
+      <Icon name={icons.redo_2}/>"Redo"
+    </button>
+    <button disabled={not play.game.can_restart()} on.click={play.restart()}>
+      <Icon name={icons.rotate_ccw}/>"Restart"
+    </button>
+  </div>
+}

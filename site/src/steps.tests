@@ -1,0 +1,39 @@
+// What page tests do to the hotel, and how they read its drawing back.
+import test_tabs { BrowserTab, css, open_tab, role, wait }
+import ./floors
+
+pub fn open_floor(number: Int) -> BrowserTab {
+  floor = floors.numbered(number) else panic("there's no such floor")
+  tab = open_tab("/")
+  tab.click("Floor {number}, {floor.name}")
+  tab
+}
+
+// Presses each key, and then lets the doors come to rest.
+pub fn press_all(tab: BrowserTab, keys: Str) {
+  for key in keys.words() { tab.press(key) }
+  wait(4s)
+}
+
+// Clicks the arrow that pushes this way from this column and row, which count from 1.
+pub fn click_push(tab: BrowserTab, push: Str) {
+  tab.click("Push door {push}")
+  wait(4s)
+}
+
+// The middle of a figure, in the drawing's units.
+pub fn place_of(tab: BrowserTab, name: Str) -> (F64, F64) {
+  transform = tab.attribute(role(:img, name), "transform") else panic("it has no transform")
+  [x, y] = transform.replace("translate(", "").replace(")", "").words().list()
+    else panic("it isn't just moved")
+  (x.to_float() else panic("x isn't a number"), y.to_float() else panic("y isn't a number"))
+}
+
+pub fn angle_of(tab: BrowserTab, door: Str) -> F64 {
+  transform =
+    tab.attribute(css("[data-door={door}] .wings"), "transform") else panic("it has no transform")
+  transform.replace("rotate(", "").replace(")", "").to_float() else panic("it isn't just turned")
+}
+
+pub fn score(tab: BrowserTab) -> List<Text> { tab.texts(css(".score dd")) }
+pub fn report(tab: BrowserTab) -> Text { tab.texts(css(".report")).join("") }
