@@ -71,3 +71,46 @@ test "Undo, Redo and Restart move the drawing and the count" {
   press_all(tab, "z")
   expect score(tab)[0] == "1"
 }
+
+test "doors turn one after another, with a spark where they strike" {
+  tab = open_floor(2)
+  tab.press("down")
+  wait(200ms)
+  expect -90.0 < angle_of(tab, "B") < 0.0 and angle_of(tab, "A") == 0.0
+  expect tab.count(css(".handle")) == 0 and tab.count(css(".spark")) == 0
+  wait(280ms)
+  expect angle_of(tab, "B") == 270.0 and 0.0 < angle_of(tab, "A") < 90.0
+  expect tab.count(css(".spark")) == 1
+}
+
+test "Undo in mid-turn puts everything back, and nothing moves afterward" {
+  tab = open_floor(2)
+  tab.press("down")
+  wait(200ms)
+  press_all(tab, "z")
+  expect (angle_of(tab, "A"), angle_of(tab, "B")) == (0.0, 0.0)
+  expect place_of(tab, "The bellhop") == (150.0, 150.0) and score(tab)[0] == "0"
+}
+
+test "a change of floor in mid-turn shows the new floor at rest" {
+  tab = open_floor(2)
+  tab.press("down")
+  wait(200ms)
+  tab.click("Floor 3, The Gallery")
+  wait(100ms)
+  expect place_of(tab, "The bellhop") == (50.0, 150.0) and angle_of(tab, "B") == 0.0
+}
+
+test "keys that are pressed while the doors turn aren't lost" {
+  tab = open_floor(2)
+  press_all(tab, "down right")
+  expect report(tab) == "Door B set off A. Colonel Sapphire went up."
+  expect tab.count(css(".load")) == 0 and score(tab)[0] == "2"
+}
+
+test "a double click on an arrow pushes once" {
+  tab = open_floor(2)
+  tab.double_click("Push door B counterclockwise from column 2, row 2")
+  wait(4s)
+  expect score(tab)[0] == "1" and report(tab) == "Door B set off A."
+}

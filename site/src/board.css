@@ -7,3 +7,6 @@
 
 /* A click goes through whatever stands on a tile. */
 g, .stud { pointer-events: none }
+
+.spark circle { fill: rgb(255 240 170 / .6); stroke: #ff9d1c; stroke-width: 14; stroke-dasharray: .5 1.5 }
+.halo { fill: #fff6c9; stroke: var(--brass); stroke-width: 4 }

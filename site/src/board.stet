@@ -2,7 +2,8 @@
 import ./figures
 import ./grid { Cell }
 import ./layout
-import ./lobby { Lobby }
+import ./lobby { Load, Lobby }
+import ./scene { Pose, Scene }
 import ./words
 
 // The marble, the doors' carpets, the elevators and the studs. A click on a cell picks it.
@@ -41,27 +42,43 @@ pub view Ground(lobby: Lobby, on.pick: Cell) {
 }
 
 // The doors, and everyone among them.
-pub view Pieces(lobby: Lobby) {
+pub view Pieces(lobby: Lobby, scene: Scene) {
   for i, door in lobby.doors key i {
     <g data-door={words.door_letter(i)} transform={layout.point_of(door.pivot).translation()}>
-      <g class="wings" transform="rotate({layout.degrees_of(door.facing).to_fixed(1)})">
+      <g class="wings" transform="rotate({scene.angles[i].to_fixed(1)})">
         <figures.Wings door={door}/>
       </g>
       <figures.Hub letter={words.door_letter(i)}/>
     </g>
   }
   for i, load in lobby.loads key i {
-    if load.is_delivered { continue }
+    if scene.loads[i].rise < 1.0 { <Passenger load={load} pose={scene.loads[i]}/> }
+  }
+  <g role="img" aria-label="The bellhop" transform={scene.bellhop.translation()}>
+    <figures.Bellhop/>
+  </g>
+  if scene.spark is some(spark) {
+    <g class="spark" transform={spark.place.translation()} opacity={1.0 - spark.age}>
+      <circle r={14.0 + 26.0 * spark.age} pathLength="16"/>
+    </g>
+  }
+}
+
+view Passenger(load: Load, pose: Pose) {
+  <g
+    class="load"
+    role="img"
+    aria-label={words.load_name(load)}
+    transform={pose.place.translation()}
+  >
+    if pose.rise > 0.0 {
+      <circle class="halo" r={30.0 + 45.0 * pose.rise} opacity={1.0 - pose.rise}/>
+    }
     <g
-      class="load"
-      role="img"
-      aria-label={words.load_name(load)}
-      transform={layout.center_of(load.cell).translation()}
+      transform="translate(0 {-70.0 * pose.rise * pose.rise})"
+      opacity={1.0 - pose.rise * pose.rise}
     >
       <figures.Load kind={load.kind} party={load.party}/>
     </g>
-  }
-  <g role="img" aria-label="The bellhop" transform={layout.center_of(lobby.bellhop).translation()}>
-    <figures.Bellhop/>
   </g>
 }

@@ -1,7 +1,7 @@
 // The chain reaction that one push sets off. It's worked out from the doors as they stand before
 // the push, so neither the doors that turn nor a jam depends on the order of the turning.
 import ./door { Door }
-import ./grid { Spin }
+import ./grid { Corner, Spin }
 
 // A quarter turn of the door at this place in the lobby's list.
 pub data Turn { door: Int, spin: Spin }
@@ -123,6 +123,16 @@ pub fn Jam.torn_door(self) -> Int { @one[@one.size - 1].door }
 
 // The turns in order round the loop: out along one chain, and back along the other.
 pub fn Jam.ring(self) -> List<Turn> { @one + @other[1..@other.size - 1].reversed() }
+
+// Every turn that the jammed push calls for, which has the torn door twice.
+pub fn Jam.turns(self) -> List<Turn> { @one + @other.filter(turn => not @one.has(turn)) }
+
+// Where the first of these turns to strike the driven door does so.
+pub fn first_strike(doors: [Door], drivers: [Turn], driven: Turn) -> Corner? {
+  drivers
+    .filter_map(driver => doors[driver.door].strike_point(driver.spin, doors[driven.door]))
+    .first()
+}
 
 // No push could be both played out and jammed, so `react` has only one right answer.
 pub proof fn jams_are_unavoidable(doors: [Door], push: Turn, turns: [Turn], jam: Jam) {

@@ -1,5 +1,5 @@
 import ./door { Wings }
-import ./grid { Corner, Heading }
+import ./grid { Heading }
 
 fn door_at(x: Int, y: Int, wings: Wings = :four, facing: Heading = :north) -> Door {
   Door { pivot: Corner { x, y }, wings, facing }

@@ -30,7 +30,7 @@ pub fn Game.go(edit self, heading: Heading) -> Outcome {
       @history.record(before)
       :pushed(turns)
     }
-    some(:jam(jam)) => :jammed(jam.from_fork())
+    some(:jam(jam)) => :jammed(jam)
     none => if @now.lobby.load_on(@now.lobby.bellhop.next(heading)) is some(load) {
       :bumped(load)
     } else {

@@ -3,6 +3,7 @@ import ./floors { Floor }
 import ./game { Game }
 import ./grid { Cell, Heading }
 import ./reach { Push }
+import ./reel { Reel, beats_of }
 import ./words
 
 pub var floor = floors.all[0]
@@ -11,7 +12,25 @@ pub var game = Game(@floor.lobby())
 // What the last move did, in words.
 pub var report = ""
 
+pub var reel = Reel()
+
 pub live lobby = @game.now.lobby
+
+// The doors are still, though the bellhop may be walking.
+pub live is_calm = @reel.is_only_walking()
+
+task animate {
+  run while not @reel.is_idle()
+
+  var last_frame = await Window.next_frame()
+  loop {
+    now = await Window.next_frame()
+
+    // A hidden tab gets no frames, so a long gap counts as a short one.
+    @reel.advance(min(now - last_frame, 50.0))
+    last_frame = now
+  }
+}
 
 pub fn open(chosen: Floor) {
   @floor = chosen
@@ -22,12 +41,17 @@ pub fn open(chosen: Floor) {
 pub fn go(heading: Heading) {
   before = copy @lobby
   outcome = @game.go(heading)
-  if outcome != :stayed { @report = words.outcome_report(outcome, before, @lobby) }
+  if outcome == :stayed { return }
+  @report = words.outcome_report(outcome, before, @lobby)
+  if not Window.matches_media("(prefers-reduced-motion: reduce)") {
+    @reel.add(beats_of(before, heading, outcome))
+  }
 }
 
 // Returns false if he can't get there.
 pub fn walk_to(cell: Cell) -> Bool {
-  if @lobby.is_cleared() { return false }
+  // While doors are turning, the click was aimed at a lobby that's already out of date.
+  if @lobby.is_cleared() or not @is_calm { return false }
   walk = reach.walks(@lobby).get(cell) else {
     @report = "The bellhop can't walk there from here."
     return false
@@ -57,4 +81,7 @@ pub fn restart() {
 }
 
 // Forgets what was being shown about the position before.
-fn settle() { @report = "" }
+fn settle() {
+  @report = ""
+  @reel = Reel()
+}

@@ -4,6 +4,7 @@ import ./board
 import ./handles { Handles }
 import ./layout
 import ./play
+import ./scene
 
 pub view Stage() {
   <section class="stage">
@@ -32,10 +33,16 @@ view Score() {
 }
 
 view Room() {
+  live picture = if play.reel.beats.first() is some(beat) {
+    scene.during(beat, play.reel.progress)
+  } else {
+    scene.at_rest(play.lobby)
+  }
+
   <svg viewBox={layout.view_box(play.lobby)} role="group" aria-label="The lobby">
     <board.Ground lobby={play.lobby} on.pick={_ = play.walk_to(value)}/>
-    <board.Pieces lobby={play.lobby}/>
-    if not play.lobby.is_cleared() {
+    <board.Pieces lobby={play.lobby} scene={@picture}/>
+    if play.is_calm and not play.lobby.is_cleared() {
       <Handles lobby={play.lobby} on.push={play.make_push(value)}/>
     }
   </svg>

@@ -33,7 +33,7 @@ pub fn push_name(push: Push, turn: Turn) -> Text {
 }
 
 pub fn jam_report(jam: Jam) -> Text {
-  letters = jam.ring().map(turn => door_letter(turn.door)).sorted()
+  letters = jam.from_fork().ring().map(turn => door_letter(turn.door)).sorted()
   "Doors {series(letters)} make a loop that drives {door_letter(jam.torn_door())} both ways."
 }
 
