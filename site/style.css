@@ -11,6 +11,7 @@
   --brass: #d4a94f;
   --brass-light: #f3d88e;
   --brass-dark: #8a6724;
+  --alarm: #e0281c;
   --uniform: #cf3340;
   --sapphire: #2c6fdb;
   --jade: #12946a;

@@ -63,7 +63,7 @@ pub const all: List<Floor> = [
   Floor {
     number: 5,
     name: "The Triangle Bar",
-    story: "Three doors in a loop can't all turn against each other. If one is driven both ways, everything jams.",
+    story: "If a loop of doors drives one of them both ways, the whole push jams. Try pushing B clockwise. Jams are free.",
     par: 3,
     plan: """
       S . . .

@@ -7,8 +7,9 @@
   stroke-width: 2.5;
   stroke-linejoin: round;
   transform-origin: 0 -40px;
-  transition: scale .12s, fill .12s;
+  transition: scale .12s, opacity .12s;
 }
 
-.handle:hover .arrow, .handle:focus-visible .arrow { scale: 1.45; fill: #fff }
+.muted-arrow .arrow { scale: .7; opacity: .55 }
+.handle:hover .arrow, .handle:focus-visible .arrow { scale: 1.45; opacity: 1 }
 .handle:focus-visible .target { fill: rgb(255 157 28 / .3); stroke: var(--ink); stroke-width: 2 }

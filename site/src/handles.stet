@@ -4,7 +4,8 @@ import ./lobby { Lobby }
 import ./reach { Push }
 import ./words
 
-pub view Handles(lobby: Lobby, on.push: Push) {
+// They're muted while there are marks to read.
+pub view Handles(lobby: Lobby, is_muted: Bool, on.push: Push, on.aim: Push, on.leave: Push) {
   live pushes = reach.pushes(lobby)
 
   for push in @pushes key (push.from.x, push.from.y, push.heading) {
@@ -13,11 +14,16 @@ pub view Handles(lobby: Lobby, on.push: Push) {
       @pushes.has(Push { from: push.from.next(push.heading), heading: push.heading.reversed() })
     <g
       class="handle"
+      class.muted-arrow={is_muted}
       role="button"
       tabindex="0"
       aria-label={words.push_name(push, turn)}
       transform="{layout.center_of(push.from).translation()} rotate({layout.degrees_of(push.heading)})"
       on.click={on.push(push)}
+      on.pointerenter={on.aim(push)}
+      on.pointerleave={on.leave(push)}
+      on.focus={on.aim(push)}
+      on.blur={on.leave(push)}
       on.keydown.enter={on.push(push)}
       on.keydown.space.prevent={on.push(push)}
     >

@@ -1,4 +1,5 @@
 // The game that's being played, and everything that the player can do to it.
+import ./chain { Jam }
 import ./floors { Floor }
 import ./game { Game }
 import ./grid { Cell, Heading }
@@ -11,6 +12,12 @@ pub var game = Game(@floor.lobby())
 
 // What the last move did, in words.
 pub var report = ""
+
+// The jam that the last push ran into, which stays marked until the next move.
+pub var jam: Jam? = none
+
+// The push whose arrow has the pointer or the focus.
+pub var aimed: Push? = none
 
 pub var reel = Reel()
 
@@ -42,6 +49,8 @@ pub fn go(heading: Heading) {
   before = copy @lobby
   outcome = @game.go(heading)
   if outcome == :stayed { return }
+  @aimed = none
+  @jam = if outcome is :jammed(found) { found } else { none }
   @report = words.outcome_report(outcome, before, @lobby)
   if not Window.matches_media("(prefers-reduced-motion: reduce)") {
     @reel.add(beats_of(before, heading, outcome))
@@ -53,6 +62,7 @@ pub fn walk_to(cell: Cell) -> Bool {
   // While doors are turning, the click was aimed at a lobby that's already out of date.
   if @lobby.is_cleared() or not @is_calm { return false }
   walk = reach.walks(@lobby).get(cell) else {
+    @jam = none
     @report = "The bellhop can't walk there from here."
     return false
   }
@@ -63,6 +73,13 @@ pub fn walk_to(cell: Cell) -> Bool {
 
 pub fn make_push(push: Push) {
   if walk_to(push.from) { go(push.heading) }
+}
+
+pub fn aim(push: Push) { @aimed = push }
+
+// The focus can leave one arrow after the pointer has come to another, so this names the push.
+pub fn stop_aiming(push: Push) {
+  if @aimed == push { @aimed = none }
 }
 
 pub fn undo() {
@@ -83,5 +100,7 @@ pub fn restart() {
 // Forgets what was being shown about the position before.
 fn settle() {
   @report = ""
+  @jam = none
+  @aimed = none
   @reel = Reel()
 }

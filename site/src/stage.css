@@ -33,6 +33,7 @@ h2 { font-family: var(--font-heading); font-size: clamp(1.45rem, 3vw, 2.2rem); f
 
 /* The line keeps its height while it's empty, so that the lobby never changes size. */
 .report { min-height: 1.5em; text-align: center; text-wrap: balance; font-size: 1.02rem }
+.report.jammed { color: #ffab9e }
 .controls { display: flex; justify-content: center; gap: .5rem }
 
 @media (max-width: 760px) {

@@ -3,6 +3,8 @@ import icons { Icon }
 import ./board
 import ./handles { Handles }
 import ./layout
+import ./forecast
+import ./marks
 import ./play
 import ./scene
 
@@ -17,7 +19,7 @@ pub view Stage() {
       <p class="story">{play.floor.story}</p>
     </header>
     <div class="room" tabindex="-1"><Room/></div>
-    <p class="report" role="status">{play.report}</p>
+    <p class="report" class.jammed={play.jam is not none} role="status">{play.report}</p>
     <Controls/>
   </section>
 }
@@ -33,6 +35,7 @@ view Score() {
 }
 
 view Room() {
+  live foreseen = if play.aimed is some(push) { forecast.of(play.lobby, push) } else { none }
   live picture = if play.reel.beats.first() is some(beat) {
     scene.during(beat, play.reel.progress)
   } else {
@@ -41,9 +44,21 @@ view Room() {
 
   <svg viewBox={layout.view_box(play.lobby)} role="group" aria-label="The lobby">
     <board.Ground lobby={play.lobby} on.pick={_ = play.walk_to(value)}/>
+    if @foreseen is some(:smooth(_, _, trails)) { <marks.Tracks trails={trails}/> }
     <board.Pieces lobby={play.lobby} scene={@picture}/>
+    if @foreseen is some(foreseen) {
+      <marks.Preview doors={play.lobby.doors} foreseen={foreseen}/>
+    } else if play.jam is some(jam) {
+      <marks.JamLoop doors={play.lobby.doors} jam={jam}/>
+    }
     if play.is_calm and not play.lobby.is_cleared() {
-      <Handles lobby={play.lobby} on.push={play.make_push(value)}/>
+      <Handles
+        lobby={play.lobby}
+        on.push={play.make_push(value)}
+        is_muted={play.aimed is not none or play.jam is not none}
+        on.aim={play.aim(value)}
+        on.leave={play.stop_aiming(value)}
+      />
     }
   </svg>
 }

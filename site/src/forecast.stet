@@ -1,0 +1,53 @@
+// What a push would do, for showing before it's made.
+import ./chain { Jam, Turn }
+import ./grid { Cell, Corner, Spin }
+import ./lobby { Lobby, Party }
+import ./reach { Push }
+
+pub data Hop { to: Cell, spin: Spin }
+
+// The ride that someone would get, with a hop for each door that carries them. The bellhop has no
+// party.
+pub data Trail { party: Party?, from: Cell, hops: List<Hop> }
+
+pub type Forecast = smooth(turns: List<Turn>, strikes: List<Corner>, trails: List<Trail>) | jam(Jam)
+
+// This is none if there's no wing to push there.
+pub fn of(lobby: Lobby, push: Push) -> Forecast? {
+  match chain.react(lobby.doors, try lobby.turn_by(push.from, push.heading)) {
+    :jam(jam) => :jam(jam)
+    :turns(turns) => :smooth(turns, strikes(lobby, turns), trails(lobby, push.from, turns))
+  }
+}
+
+fn strikes(lobby: Lobby, turns: [Turn]) -> List<Corner> {
+  var corners = Set<Corner>()
+  for order, turn in turns {
+    if chain.first_strike(lobby.doors, turns[..order], turn) is some(corner) { corners.add(corner) }
+  }
+
+  corners.keys()
+}
+
+fn trails(lobby: Lobby, bellhop: Cell, turns: [Turn]) -> List<Trail> {
+  var all: List<Trail> = [Trail { party: none, from: bellhop, hops: hops(lobby, bellhop, turns) }]
+  for load in lobby.loads {
+    if not load.is_delivered {
+      all.push(Trail { party: load.party, from: load.cell, hops: hops(lobby, load.cell, turns) })
+    }
+  }
+
+  all.filter(trail => not trail.hops.is_empty())
+}
+
+fn hops(lobby: Lobby, from: Cell, turns: [Turn]) -> List<Hop> {
+  var found = List<Hop>(), cell = from
+  for turn in turns {
+    door = lobby.doors[turn.door]
+    if not door.covers(cell) { continue }
+    cell = door.carry(cell, turn.spin)
+    found.push(Hop { to: cell, spin: turn.spin })
+  }
+
+  found
+}

@@ -1,0 +1,28 @@
+import ./floors
+
+type FloorIndex = Int where 0 <= it < 15
+
+test "a forecast comes true" (floor: FloorIndex, choices: [u8]) {
+  var lobby = floors.all[floor].lobby()
+  for choice in choices {
+    pushes = reach.pushes(lobby)
+    push = pushes[Int(choice) % pushes.size]
+    before = copy lobby
+    reaction = reach.make_push(edit lobby, push)
+    foreseen = of(before, push) else panic("there's a wing there")
+    match foreseen {
+      :jam(jam) => expect reaction == :jam(jam)
+      :smooth(turns, _, trails) => {
+        expect reaction == :turns(turns) and end_of(trails, push.from) == lobby.bellhop
+        for i, load in before.loads {
+          expect load.is_delivered or end_of(trails, load.cell) == lobby.loads[i].cell
+        }
+      }
+    }
+  }
+}
+
+fn end_of(trails: [Trail], from: Cell) -> Cell {
+  trail = trails.first_where(trail => trail.from == from) else return from
+  trail.hops[trail.hops.size - 1].to
+}

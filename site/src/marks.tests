@@ -1,0 +1,58 @@
+import test_tabs { BrowserTab, css, wait }
+import ./steps { angle_of, click_push, open_floor, place_of, press_all, report, score }
+
+with test_tabs
+
+fn shows_turns(tab: BrowserTab, turns: [Str]) -> Bool {
+  tab.count(css(".spin")) == turns.size
+    and turns.all(turn => tab.count(css("[data-turn='{turn}']")) == 1)
+}
+
+// B strikes both A and C. Then C lands a wing on the stud where A has one, and so drives A back.
+test "a jam moves nothing, costs nothing, and marks its loop" {
+  tab = open_floor(5)
+  press_all(tab, "right up right")
+  expect report(tab) == "Jammed! Doors A, B and C make a loop that drives A both ways."
+  expect tab.attribute(css(".loop"), "points") == "300.0 100.0 100.0 100.0 200.0 200.0"
+  expect tab.texts(css(".culprit")) == ["B", "A", "C"] and tab.texts(css(".culprit.torn")) == ["A"]
+  expect shows_turns(tab, [
+    "B clockwise", "C counterclockwise", "A clockwise", "A counterclockwise",
+  ])
+  expect ["A", "B", "C"].map(door => angle_of(tab, door)) == [90.0, 90.0, 90.0]
+  expect place_of(tab, "The bellhop") == (250.0, 50.0)
+  expect score(tab)[0] == "0" and tab.is_disabled("Undo")
+}
+
+test "a jam's marks go with the next move, or the next floor" {
+  tab = open_floor(5)
+  press_all(tab, "right up right")
+  expect tab.count(css(".loop")) == 1
+  if each(true, false) { tab.press("left") } else { tab.click("Floor 1, The Front Door") }
+  expect tab.count(css(".loop")) == 0 and report(tab) == ""
+}
+
+test "pointing at an arrow shows the turns, the strike and the rides, and moves nothing" {
+  tab = open_floor(2)
+  tab.hover("Push door A counterclockwise from column 2, row 2")
+  expect shows_turns(tab, ["A counterclockwise", "B clockwise"]) and tab.count(css(".burst")) == 1
+  expect tab.attribute(css(".stop.bellhop"), "transform") == "translate(150.0 50.0)"
+  expect tab.attribute(css(".track.sapphire"), "d") == "M250.0 250.0A70.7 70.7 0 0 1 150.0 250.0"
+  expect score(tab)[0] == "0"
+  tab.hover(css("h2"))
+  expect shows_turns(tab, [])
+}
+
+test "the keyboard can look at a push and make it" {
+  tab = open_floor(2)
+  tab.focus("Push door A counterclockwise from column 2, row 2")
+  expect tab.count(css(".preview")) == 1
+  tab.press(each("enter", "space"))
+  wait(2s)
+  expect score(tab)[0] == "1" and tab.count(css(".preview")) == 0
+}
+
+test "pointing at a push that would jam shows the loop" {
+  tab = open_floor(5)
+  tab.hover("Push door B clockwise from column 3, row 1")
+  expect tab.count(css(".preview .loop")) == 1 and report(tab) == ""
+}
