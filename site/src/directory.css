@@ -32,3 +32,6 @@
   color: var(--ink);
   font-weight: 700;
 }
+
+.rating { margin-top: .1rem; font-size: .68rem }
+.total { text-align: center }

@@ -3,11 +3,12 @@ import ./chain { Jam }
 import ./floors { Floor }
 import ./game { Game }
 import ./grid { Cell, Heading }
+import ./progress
 import ./reach { Push }
 import ./reel { Reel, beats_of }
 import ./words
 
-pub var floor = floors.all[0]
+pub var floor = floors.numbered(progress.ledger.floor) else floors.all[0]
 pub var game = Game(@floor.lobby())
 
 // What the last move did, in words.
@@ -40,6 +41,7 @@ task animate {
 }
 
 pub fn open(chosen: Floor) {
+  progress.visit(chosen.number)
   @floor = chosen
   @game = Game(chosen.lobby())
   settle()
@@ -49,6 +51,7 @@ pub fn go(heading: Heading) {
   before = copy @lobby
   outcome = @game.go(heading)
   if outcome == :stayed { return }
+  if @lobby.is_cleared() { progress.record(@floor.number, @game.now.pushes) }
   @aimed = none
   @jam = if outcome is :jammed(found) { found } else { none }
   @report = words.outcome_report(outcome, before, @lobby)

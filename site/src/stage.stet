@@ -3,9 +3,11 @@ import icons { Icon }
 import ./board
 import ./handles { Handles }
 import ./layout
+import ./ending { Ending }
 import ./forecast
 import ./marks
 import ./play
+import ./progress
 import ./scene
 
 pub view Stage() {
@@ -18,7 +20,10 @@ pub view Stage() {
       <Score/>
       <p class="story">{play.floor.story}</p>
     </header>
-    <div class="room" tabindex="-1"><Room/></div>
+    <div class="room" tabindex="-1">
+      <Room/>
+      if play.lobby.is_cleared() and play.reel.is_idle() { <Ending/> }
+    </div>
     <p class="report" class.jammed={play.jam is not none} role="status">{play.report}</p>
     <Controls/>
   </section>
@@ -31,6 +36,12 @@ view Score() {
       <dd class.over={play.game.now.pushes > play.floor.par}>{play.game.now.pushes}</dd>
     </div>
     <div><dt>"Par"</dt><dd>{play.floor.par}</dd></div>
+    <div>
+      <dt>"Best"</dt>
+      <dd>
+        if progress.ledger.best.get(play.floor.number) is some(best) { "{best}" } else { "–" }
+      </dd>
+    </div>
   </dl>
 }
 
