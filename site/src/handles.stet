@@ -5,7 +5,14 @@ import ./reach { Push }
 import ./words
 
 // They're muted while there are marks to read.
-pub view Handles(lobby: Lobby, is_muted: Bool, on.push: Push, on.aim: Push, on.leave: Push) {
+pub view Handles(
+  lobby: Lobby,
+  hint: Push?,
+  is_muted: Bool,
+  on.push: Push,
+  on.aim: Push,
+  on.leave: Push,
+) {
   live pushes = reach.pushes(lobby)
 
   for push in @pushes key (push.from.x, push.from.y, push.heading) {
@@ -15,6 +22,7 @@ pub view Handles(lobby: Lobby, is_muted: Bool, on.push: Push, on.aim: Push, on.l
     <g
       class="handle"
       class.muted-arrow={is_muted}
+      class.hinted={hint == push}
       role="button"
       tabindex="0"
       aria-label={words.push_name(push, turn)}
@@ -38,6 +46,7 @@ pub view Handles(lobby: Lobby, is_muted: Bool, on.push: Push, on.aim: Push, on.l
           }
         }
       />
+      if hint == push { <circle class="beacon" cy="-40" r="24"/> }
       <path class="arrow" d="M0 -50L14 -32L0 -36L-14 -32Z"/>
     </g>
   }

@@ -3,7 +3,7 @@ import widgets/shortcuts { Command }
 import ./grid { Heading }
 import ./play
 
-pub type Order = go(Heading) | undo | redo | restart
+pub type Order = go(Heading) | undo | redo | restart | hint
 
 pub const commands: List<Command<Order>> = [
   Command { id: :go(:north), label: "Walk or push north", keys: "up" },
@@ -13,6 +13,7 @@ pub const commands: List<Command<Order>> = [
   Command { id: :undo, label: "Undo", keys: "z" },
   Command { id: :redo, label: "Redo", keys: "y" },
   Command { id: :restart, label: "Restart", keys: "r" },
+  Command { id: :hint, label: "Ask for a hint", keys: "h" },
 ]
 
 // The keys that people try out of habit work too.
@@ -37,5 +38,6 @@ pub fn press(event: KeyEvent) {
     :undo => play.undo()
     :redo => play.redo()
     :restart => play.restart()
+    :hint => play.ask_for_hint()
   }
 }

@@ -1,5 +1,6 @@
 // The game that's being played, and everything that the player can do to it.
 import ./chain { Jam }
+import ./concierge
 import ./floors { Floor }
 import ./game { Game }
 import ./grid { Cell, Heading }
@@ -19,6 +20,9 @@ pub var jam: Jam? = none
 
 // The push whose arrow has the pointer or the focus.
 pub var aimed: Push? = none
+
+// The next push of a shortest solution, once it has been asked for.
+pub var hint: Push? = none
 
 pub var reel = Reel()
 
@@ -54,7 +58,13 @@ pub fn go(heading: Heading) {
   if @lobby.is_cleared() { progress.record(@floor.number, @game.now.pushes) }
   @aimed = none
   @jam = if outcome is :jammed(found) { found } else { none }
-  @report = words.outcome_report(outcome, before, @lobby)
+  if outcome is :pushed(_) { drop_hint() }
+
+  // What the concierge said stays while the bellhop walks over to follow it.
+  if outcome != :walked or not (@hint is not none or ask_for_hint.running) {
+    @report = words.outcome_report(outcome, before, @lobby)
+  }
+
   if not Window.matches_media("(prefers-reduced-motion: reduce)") {
     @reel.add(beats_of(before, heading, outcome))
   }
@@ -85,6 +95,23 @@ pub fn stop_aiming(push: Push) {
   if @aimed == push { @aimed = none }
 }
 
+pub action ask_for_hint() {
+  skip if running
+
+  if @lobby.is_cleared() { return }
+  @jam = none
+  @report = "The concierge is thinking…"
+  answer = await concierge.think(@lobby)
+  @hint = if answer is some(:route(route)) { route.first() } else { none }
+  @jam = none
+  @report = words.hint_report(answer, @lobby)
+}
+
+fn drop_hint() {
+  ask_for_hint.stop()
+  @hint = none
+}
+
 pub fn undo() {
   @game.undo()
   settle()
@@ -106,4 +133,5 @@ fn settle() {
   @jam = none
   @aimed = none
   @reel = Reel()
+  drop_hint()
 }

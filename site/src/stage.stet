@@ -66,6 +66,7 @@ view Room() {
       <Handles
         lobby={play.lobby}
         on.push={play.make_push(value)}
+        hint={play.hint}
         is_muted={play.aimed is not none or play.jam is not none}
         on.aim={play.aim(value)}
         on.leave={play.stop_aiming(value)}
@@ -84,6 +85,9 @@ view Controls() {
     </button>
     <button disabled={not play.game.can_restart()} on.click={play.restart()}>
       <Icon name={icons.rotate_ccw}/>"Restart"
+    </button>
+    <button disabled={play.lobby.is_cleared()} on.click={play.ask_for_hint()}>
+      <Icon name={icons.concierge_bell}/>"Hint"
     </button>
   </div>
 }

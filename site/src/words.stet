@@ -4,6 +4,7 @@ import ./game { Outcome }
 import ./grid { Cell }
 import ./lobby { Load, Lobby, Party }
 import ./reach { Push }
+import ./solver { Answer }
 
 pub fn door_letter(door: Int) -> Text { "{Char(u8(65 + door))}" }
 
@@ -59,5 +60,17 @@ pub fn outcome_report(outcome: Outcome, before: Lobby, after: Lobby) -> Text {
     :jammed(jam) => "Jammed! {jam_report(jam)}"
     :bumped(load) => "{load_name(load)} is in the way, and only moves by door."
     :walked | :stayed => ""
+  }
+}
+
+pub fn hint_report(answer: Answer?, lobby: Lobby) -> Text {
+  match answer {
+    none => "The concierge can't see a way from here. Try undoing a few pushes."
+    some(:hopeless) => "This can't be cleared any more. Undo, or restart."
+    some(:route(route)) => {
+      push = route.first() else return ""
+      turn = lobby.turn_by(push.from, push.heading) else panic("a route's push has a wing")
+      "Push {door_letter(turn.door)} {turn.spin.name} at the green arrow. You can finish in {route.size.with_noun("push", "pushes")}."
+    }
   }
 }

@@ -1,0 +1,46 @@
+import test_tabs { becomes_true, css, wait }
+import ./floors
+import ./steps { open_floor, press_all, report, score }
+
+with test_tabs
+
+test "following the hints clears a floor at par" {
+  set_time_limit(120s)
+  floor = floors.all[each(0, 4, 9)]
+  tab = open_floor(floor.number)
+  for left in reverse 1..=floor.par {
+    tab.click("Hint")
+    expect becomes_true(10s, () => tab.count(css(".hinted")) == 1)
+    expect report(tab).ends_with("You can finish in {left.with_noun("push", "pushes")}.")
+    tab.click(css(".hinted"))
+    wait(4s)
+  }
+
+  expect tab.is_visible("Impeccable service") and score(tab)[0] == "{floor.par}"
+  expect tab.is_disabled("Hint")
+}
+
+test "a hint stays through a walk, and goes with a push" {
+  tab = open_floor(5)
+  press_all(tab, "h right")
+  expect report(tab) == "Push A counterclockwise at the green arrow. You can finish in 3 pushes."
+  expect tab.name_of(css(".hinted")) == "Push door A counterclockwise from column 2, row 2"
+  press_all(tab, "down")
+  expect tab.count(css(".hinted")) == 0
+}
+
+test "a hint that's still being worked out is dropped when the floor changes" {
+  tab = open_floor(16)
+  tab.click("Hint")
+  expect report(tab) == "The concierge is thinking…"
+  tab.click("Floor 1, The Front Door")
+  wait(10s)
+  expect report(tab) == "" and tab.count(css(".hinted")) == 0
+}
+
+test "the concierge says when there's no way left" {
+  tab = open_floor(5)
+  press_all(tab, "up down h")
+  expect report(tab) == "This can't be cleared any more. Undo, or restart."
+  expect tab.count(css(".hinted")) == 0
+}
