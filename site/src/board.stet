@@ -22,6 +22,7 @@ pub view Ground(lobby: Lobby, on.pick: Cell) {
       y={cell.y * 100}
       width="100"
       height="100"
+      role="presentation"
       on.click={on.pick(cell)}
     />
   }

@@ -78,7 +78,8 @@ pub fn Door.strike_point(self, spin: Spin, other: Door) -> Corner? {
       not (@has_wing(wing) and other.has_tip_on(@pivot.next(wing.turned(spin))))
     })
 
-  if @pivot == other.pivot { return none }
+  // Two wings can only meet if their pivots are two steps apart.
+  if (@pivot.x - other.pivot.x).abs() + (@pivot.y - other.pivot.y).abs() != 2 { return none }
   for wing in Heading.all {
     tip = @pivot.next(wing.turned(spin))
     if @has_wing(wing) and other.has_tip_on(tip) { return tip }

@@ -1,6 +1,7 @@
 // A breadth-first search for the fewest pushes that clear a lobby. It works a little at a time, so
 // that the page can go on drawing.
 import ./door { Door }
+import ./grid { Heading }
 import ./lobby { Lobby }
 import ./reach { Push }
 
@@ -21,9 +22,7 @@ pub fn Search.advance(edit self, positions: Int) -> Answer? {
   for _ in 0..positions {
     position = @waiting.pop_front() else return :hopeless
     if position.lobby.is_cleared() { return :route(position.route) }
-    for push in reach.pushes(position.lobby) {
-      var lobby = position.lobby
-      if reach.make_push(edit lobby, push) is not some(:turns(_)) { continue }
+    for (push, lobby) in successors(position.lobby) {
       if lobby.is_cleared() { return :route(position.route + [push]) }
       key = fingerprint(lobby)
       if @seen.has(key) { continue }
@@ -33,6 +32,21 @@ pub fn Search.advance(edit self, positions: Int) -> Answer? {
   }
 
   none
+}
+
+// Each push that doesn't jam, and the lobby that it leaves.
+fn successors(lobby: Lobby) -> List<(Push, Lobby)> {
+  var found = List<(Push, Lobby)>()
+  for from, walk in reach.walks(lobby) {
+    for heading in Heading.all {
+      if lobby.turn_by(from, heading) is none { continue }
+      var next = lobby
+      for step in walk { _ = next.walk(step) }
+      if next.push(heading) is some(:turns(_)) { found.push((Push { from, heading }, next)) }
+    }
+  }
+
+  found
 }
 
 pub fn solve(lobby: Lobby) -> Answer {
