@@ -16,6 +16,8 @@ main { grid-area: stage; display: grid }
 aside { grid-area: panel; padding: 5px }
 .marquee { grid-area: marquee; display: grid; justify-items: center; gap: .5rem }
 
+.switches { display: flex; gap: .5rem; margin-top: .3rem }
+
 h1 {
   color: var(--brass-light);
   font-size: 1.85rem;

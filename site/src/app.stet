@@ -1,12 +1,24 @@
 // The Revolving Hotel: a puzzle of interlocking revolving doors.
+import icons { Icon }
 import ./directory { Directory }
 import ./keys
+import ./sound
 import ./stage { Stage }
 
 view Page() {
   <div class="hotel dark" on.keydown={keys.press(event)}>
     <header class="marquee">
       <h1><small>"The"</small>" Revolving Hotel"</h1>
+      <div class="switches">
+        <button
+          class="icon"
+          aria-label="Sound"
+          aria-pressed={sound.is_on}
+          on.click={sound.toggle()}
+        >
+          <Icon name={if sound.is_on { icons.volume_2 } else { icons.volume_x }}/>
+        </button>
+      </div>
     </header>
     <main><Stage/></main>
     <aside><Directory/></aside>

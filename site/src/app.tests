@@ -1,5 +1,5 @@
 import test_tabs { css, open_tab, role, wait }
-import ./steps { angle_of, click_push, open_floor, place_of, press_all, report, score }
+import ./steps { angle_of, click_push, open_floor, open_hotel, place_of, press_all, report, score }
 
 with test_tabs
 
@@ -59,7 +59,7 @@ test "a guest can't be walked through" {
 }
 
 test "Undo, Redo and Restart move the drawing and the count" {
-  tab = open_tab("/")
+  tab = open_hotel()
   expect tab.is_disabled("Undo") and tab.is_disabled("Redo") and tab.is_disabled("Restart")
   press_all(tab, "right")
   tab.click("Undo")
@@ -113,4 +113,14 @@ test "a double click on an arrow pushes once" {
   tab.double_click("Push door B counterclockwise from column 2, row 2")
   wait(4s)
   expect score(tab)[0] == "1" and report(tab) == "Door B set off A."
+}
+
+test "a floor can be played with sound, which stays off once it has been turned off" {
+  tab = open_tab("/")
+  expect tab.attribute("Sound", "aria-pressed") == "true"
+  press_all(tab, "right down")
+  expect tab.is_visible("Impeccable service")
+  tab.click("Sound")
+  tab.reload()
+  expect tab.attribute("Sound", "aria-pressed") == "false"
 }

@@ -6,7 +6,8 @@ import ./game { Game }
 import ./grid { Cell, Heading }
 import ./progress
 import ./reach { Push }
-import ./reel { Reel, beats_of }
+import ./reel { Beat, Reel, beats_of }
+import ./sound
 import ./words
 
 pub var floor = floors.numbered(progress.ledger.floor) else floors.all[0]
@@ -37,6 +38,7 @@ task animate {
   var last_frame = await Window.next_frame()
   loop {
     now = await Window.next_frame()
+    if @reel.progress == 0.0 and @reel.beats.first() is some(beat) { sound.play(beat.motion) }
 
     // A hidden tab gets no frames, so a long gap counts as a short one.
     @reel.advance(min(now - last_frame, 50.0))
@@ -65,8 +67,15 @@ pub fn go(heading: Heading) {
     @report = words.outcome_report(outcome, before, @lobby)
   }
 
+  show(beats_of(before, heading, outcome))
+}
+
+fn show(take beats: List<Beat>) {
+  sound.wake()
   if not Window.matches_media("(prefers-reduced-motion: reduce)") {
-    @reel.add(beats_of(before, heading, outcome))
+    @reel.add(beats)
+  } else if beats.last() is some(beat) {
+    sound.play(beat.motion)
   }
 }
 

@@ -1,10 +1,10 @@
-import test_tabs { css, open_blank_tab, open_tab, wait }
-import ./steps { open_floor, press_all, score }
+import test_tabs { css, open_blank_tab, wait }
+import ./steps { open_floor, open_hotel, press_all, score }
 
 with test_tabs
 
 test "clearing a floor at par earns three stars, and Enter goes up" {
-  tab = open_tab("/")
+  tab = open_hotel()
   tab.press("right")
   tab.press("down")
   expect not tab.is_visible("Impeccable service")
@@ -17,13 +17,13 @@ test "clearing a floor at par earns three stars, and Enter goes up" {
 }
 
 test "a cleared floor takes no more pushes" {
-  tab = open_tab("/")
+  tab = open_hotel()
   press_all(tab, "right down left up")
   expect score(tab)[0] == "2" and tab.count(css(".handle")) == 0
 }
 
 test "a slower run earns fewer stars, and only a better one replaces the best" {
-  tab = open_tab("/")
+  tab = open_hotel()
   press_all(tab, "right left right left right down")
   expect tab.is_visible("Cleared in 6 pushes. Do it in 4 for a second star.")
   expect tab.attribute(css("#stars-1"), "aria-label") == "1 of 3 stars"

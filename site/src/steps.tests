@@ -1,10 +1,18 @@
 // What page tests do to the hotel, and how they read its drawing back.
-import test_tabs { BrowserTab, css, open_tab, role, wait }
+import test_tabs { BrowserTab, css, open_blank_tab, role, wait }
 import ./floors
+
+// The sound is off, since only Chromium can play it, and tests run far slower there.
+pub fn open_hotel(address: Str = "/") -> BrowserTab {
+  tab = open_blank_tab()
+  tab.store(:local, "sound", "false")
+  tab.visit(address)
+  tab
+}
 
 pub fn open_floor(number: Int) -> BrowserTab {
   floor = floors.numbered(number) else panic("there's no such floor")
-  tab = open_tab("/")
+  tab = open_hotel()
   tab.click("Floor {number}, {floor.name}")
   tab
 }
