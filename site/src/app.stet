@@ -1,15 +1,19 @@
 // The Revolving Hotel: a puzzle of interlocking revolving doors.
 import icons { Icon }
 import ./directory { Directory }
+import ./help { Help }
 import ./keys
 import ./sound
 import ./stage { Stage }
 
 view Page() {
+  var shows_help = false
+
   <div class="hotel dark" on.keydown={keys.press(event)}>
     <header class="marquee">
       <h1><small>"The"</small>" Revolving Hotel"</h1>
       <div class="switches">
+        <button on.click={@shows_help = true}>"How to play"</button>
         <button
           class="icon"
           aria-label="Sound"
@@ -22,5 +26,6 @@ view Page() {
     </header>
     <main><Stage/></main>
     <aside><Directory/></aside>
+    if @shows_help { <Help on.close={@shows_help = false}/> }
   </div>
 }

@@ -124,3 +124,12 @@ test "a floor can be played with sound, which stays off once it has been turned 
   tab.reload()
   expect tab.attribute("Sound", "aria-pressed") == "false"
 }
+
+test "the help shows a push, a strike and a jam, and keeps the keys from the game" {
+  tab = open_hotel()
+  tab.click("How to play")
+  expect tab.texts(css("dialog h3")) == ["Push", "Strike", "Jam"]
+  expect ["spin", "burst", "loop"].map(mark => tab.count(css("dialog .{mark}"))) == [7, 1, 1]
+  press_all(tab, "right escape")
+  expect tab.count(css("dialog")) == 0 and score(tab)[0] == "0"
+}

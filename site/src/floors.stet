@@ -13,7 +13,7 @@ pub const all: List<Floor> = [
   Floor {
     number: 1,
     name: "The Front Door",
-    story: "The Colonel won't take a step. Push a wing, and the door will carry him round to his elevator.",
+    story: "You're the bellhop, and the Colonel won't take a step. Choose an orange arrow, or use the arrow keys, and let the door carry him to his blue elevator.",
     par: 2,
     plan: """
       @ S

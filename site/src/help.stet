@@ -1,0 +1,56 @@
+// How to play. Its pictures are drawn from real lobbies by the real rules, so they can't go stale.
+import icons { Icon }
+import widgets/dialog
+import widgets/shortcuts
+import ./board
+import ./forecast
+import ./keys
+import ./layout
+import ./marks
+import ./plan
+import ./reach { Push }
+import ./scene
+
+pub view Help(on.close) {
+  <dialog.Dialog class="help" aria-label="How to play" on.close={on.close()}>
+    <header>
+      <h2>"How to play"</h2>
+      <button class="icon" aria-label="Close" on.click={on.close()}><Icon name={icons.x}/></button>
+    </header>
+    <p>
+      "You're the bellhop. Get each guest and suitcase to the elevator of the same color, in as few pushes as you can. Walking is free."
+    </p>
+    <div class="lessons">
+      <Lesson title="Push" drawing={"@ S\n ┼\n. 1"}>
+        "A push turns a door a quarter turn, with everything on its round carpet. Whoever ends the push on their own elevator goes up."
+      </Lesson>
+      <Lesson title="Strike" drawing={"@ . . .\n │   ─\n. . . J"}>
+        "Where a wing lands on a brass stud, it strikes any wing that stood there before the push. That door turns too, the opposite way, and only once."
+      </Lesson>
+      <Lesson title="Jam" drawing={"@ . . .\n ┼   ┼\n. . . .\n   ┼\n  . ."}>
+        "If the strikes would drive one door both ways, nothing moves, and the loop to blame is marked in red. A jam costs no push."
+      </Lesson>
+    </div>
+    <p>
+      "Point at an orange arrow, or Tab to it, to see what it would do. Doors turn in the order that they're struck, or alphabetically if one strikes several."
+    </p>
+    <div class="wide-only"><shortcuts.Sheet class="keys" commands={keys.commands}/></div>
+  </dialog.Dialog>
+}
+
+// Each picture shows the bellhop about to push east.
+view Lesson(title: Str, drawing: Str, children: view()) {
+  lobby = plan.read(drawing) else return
+  foreseen = forecast.of(lobby, Push { from: lobby.bellhop, heading: :east }) else return
+
+  <section>
+    <svg viewBox={layout.view_box(lobby)} aria-hidden="true">
+      <board.Ground lobby={lobby}/>
+      if foreseen is :smooth(_, _, trails) { <marks.Tracks trails={trails}/> }
+      <board.Pieces lobby={lobby} scene={scene.at_rest(lobby)}/>
+      <marks.Preview doors={lobby.doors} foreseen={foreseen}/>
+    </svg>
+    <h3>{title}</h3>
+    <p>children()</p>
+  </section>
+}
