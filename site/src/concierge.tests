@@ -44,3 +44,8 @@ test "the concierge says when there's no way left" {
   expect report(tab) == "This can't be cleared any more. Undo, or restart."
   expect tab.count(css(".hinted")) == 0
 }
+
+test "no floor is too much for the concierge at its start" {
+  var search = Search(floors.all[each(0..floors.all.size)].lobby())
+  expect search.advance(max_pushes) is some(:route(_))
+}

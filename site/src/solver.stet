@@ -17,12 +17,14 @@ pub fn Search.new(take lobby: Lobby) -> Search {
   search
 }
 
-// Looks at this many more positions. The result is none if that wasn't enough.
-pub fn Search.advance(edit self, positions: Int) -> Answer? {
-  for _ in 0..positions {
+// Tries about this many more pushes. The result is none if that wasn't enough.
+pub fn Search.advance(edit self, pushes: Int) -> Answer? {
+  var tried = 0
+  while tried < pushes {
     position = @waiting.pop_front() else return :hopeless
     if position.lobby.is_cleared() { return :route(position.route) }
     for (push, lobby) in successors(position.lobby) {
+      tried += 1
       if lobby.is_cleared() { return :route(position.route + [push]) }
       key = fingerprint(lobby)
       if @seen.has(key) { continue }
