@@ -22,7 +22,8 @@
 body {
   background:
     radial-gradient(ellipse at 60% 50%, rgb(38 84 80 / .5), transparent 65%) fixed,
-    repeating-conic-gradient(from 0deg at 60% 125%, #0c1d1f 0 3deg, #0e2224 3deg 6deg) fixed;
+    repeating-conic-gradient(from 0deg at 60% 125%, #0c1d1f 0 3deg, #0e2224 3deg 6deg) fixed,
+    var(--night);
   color: var(--cream);
 }
 

@@ -9,7 +9,7 @@ import ./stage { Stage }
 view Page() {
   var shows_help = false
 
-  <div class="hotel dark" on.keydown={keys.press(event)}>
+  <div id="top" class="hotel dark" on.keydown={keys.press(event)}>
     <header class="marquee">
       <h1><small>"The"</small>" Revolving Hotel"</h1>
       <div class="switches">

@@ -14,7 +14,12 @@ pub view Directory() {
           aria-label="Floor {floor.number}, {floor.name}"
           aria-describedby="stars-{floor.number}"
           aria-current={if floor.number == play.floor.number { "true" }}
-          on.click={play.open(floor)}
+          on.click={
+            play.open(floor)
+
+            // On a phone, the panel is below the lobby.
+            Window.scroll_to("top")
+          }
         >
           <span class="disc">{floor.number}</span>
           <Stars class="rating" id="stars-{floor.number}" count={progress.ledger.stars_on(floor)}/>

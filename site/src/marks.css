@@ -14,7 +14,7 @@
 .amethyst { --party: var(--amethyst) }
 .bellhop { --party: var(--uniform) }
 .track { fill: none; stroke: var(--party); stroke-width: 7; stroke-dasharray: 0 12 }
-.stop { fill: var(--party); stroke: #fff; stroke-width: 4 }
+.stop { fill: var(--party); fill-opacity: .2; stroke: var(--party); stroke-width: 3.5 }
 
 .loop-edge { fill: rgb(232 44 32 / .22); stroke: #fff; stroke-width: 7.5 }
 .loop { fill: none; stroke: var(--alarm); stroke-width: 4.5 }

@@ -11,10 +11,9 @@ pub view Preview(doors: [Door], foreseen: Forecast) {
   <g class="marks preview">
     match foreseen {
       :jam(jam) => <JamLoop doors={doors} jam={jam}/>
-      :smooth(turns, strikes, trails) => {
+      :smooth(turns, strikes, _) => {
         for turn in turns key turn.door { <SpinArrow doors={doors} turn={turn}/> }
         for corner in strikes key (corner.x, corner.y) { <Burst corner={corner}/> }
-        for i, trail in trails key i { <Stop trail={trail}/> }
       }
     }
   </g>
@@ -72,24 +71,15 @@ view Burst(corner: Corner) {
   <path class="burst" d={burst} transform="{point_of(corner).translation()} scale(.8)"/>
 }
 
-// Where a ride would end.
-view Stop(trail: Trail) {
-  last = trail.hops.last() else return
-
-  <circle
-    class="stop {trail.party?.name else "bellhop"}"
-    r="11"
-    transform={center_of(last.to).translation()}
-  />
-}
-
-// The rides themselves are drawn on the floor, under the riders.
+// The rides are drawn on the floor, under the riders, with a ring where each would end.
 pub view Tracks(trails: [Trail]) {
-  <g class="marks">
-    for i, trail in trails key i {
-      <path class="track {trail.party?.name else "bellhop"}" d={track(trail)}/>
-    }
-  </g>
+  for i, trail in trails key i {
+    last = trail.hops.last() else continue
+    <g class="marks ride {trail.party?.name else "bellhop"}">
+      <circle class="stop" r="36" transform={center_of(last.to).translation()}/>
+      <path class="track" d={track(trail)}/>
+    </g>
+  }
 }
 
 // A rider goes round a pivot at the distance of a cell's middle from its corner.

@@ -35,8 +35,9 @@ test "pointing at an arrow shows the turns, the strike and the rides, and moves 
   tab = open_floor(2)
   tab.hover("Push door A counterclockwise from column 2, row 2")
   expect shows_turns(tab, ["A counterclockwise", "B clockwise"]) and tab.count(css(".burst")) == 1
-  expect tab.attribute(css(".stop.bellhop"), "transform") == "translate(150.0 50.0)"
-  expect tab.attribute(css(".track.sapphire"), "d") == "M250.0 250.0A70.7 70.7 0 0 1 150.0 250.0"
+  expect tab.attribute(css(".ride.bellhop .stop"), "transform") == "translate(150.0 50.0)"
+  expect tab.attribute(css(".ride.sapphire .track"), "d")
+    == "M250.0 250.0A70.7 70.7 0 0 1 150.0 250.0"
   expect score(tab)[0] == "0"
   tab.hover(css("h2"))
   expect shows_turns(tab, [])

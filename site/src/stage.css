@@ -31,6 +31,8 @@ h2 { font-family: var(--font-heading); font-size: clamp(1.45rem, 3vw, 2.2rem); f
   -webkit-tap-highlight-color: transparent;
 }
 
+.room:has(> div) > svg { opacity: .35; transition: opacity .35s }
+
 /* The line keeps its height while it's empty, so that the lobby never changes size. */
 .report { min-height: 1.5em; text-align: center; text-wrap: balance; font-size: 1.02rem }
 .report.jammed { color: #ffab9e }
