@@ -12,7 +12,7 @@ import ./door { Door, Pivot, Wings }
 import ./grid { Cell, Corner, Heading }
 import ./lobby { Elevator, Load, Lobby }
 
-type Mark =
+pub type Mark =
   | blank
   | bellhop
   | door(Wings, Heading)
@@ -41,6 +41,12 @@ table mark_of(glyph: Char) -> Mark? {
   else       => none
 }
 
+// A shared link names each mark by its place in this list, so only add to the end of it.
+const glyphs: List<Char> = "@│─┴├┬┤┼SJAsja123".chars.list()
+pub const marks: List<Mark> = glyphs.filter_map(mark_of)
+
+pub fn glyph_of(mark: Mark) -> Char { glyphs.first_where(glyph => mark_of(glyph) == mark) else ' ' }
+
 // This is none if the plan isn't of a lobby that could be played.
 pub fn read(plan: Str) -> Lobby? {
   var doors = List<Door>()
@@ -66,7 +72,7 @@ pub fn read(plan: Str) -> Lobby? {
   Lobby.of(doors, elevators, loads, bellhop)
 }
 
-fn pivot_at(column: Int, row: Int) -> Pivot? {
+pub fn pivot_at(column: Int, row: Int) -> Pivot? {
   if column % 2 == 0 or row % 2 == 0 { return none }
   Pivot.of(Corner { x: (column + 1) / 2, y: (row + 1) / 2 })
 }

@@ -1,0 +1,50 @@
+fn at(column: Int, row: Int) -> Spot { Spot { column, row } }
+
+fn front_door() -> Blueprint {
+  var blueprint = Blueprint()
+  blueprint.stamp(at(1, 1), :door(:four, :north))
+  blueprint.stamp(at(0, 0), :bellhop)
+  blueprint.stamp(at(2, 0), :load(:guest, :sapphire))
+  blueprint.stamp(at(0, 2), :elevator(:sapphire))
+  blueprint
+}
+
+// Links that people have sent must go on working, so this word must never change.
+expect front_door().code() == "bbhaaacaiaco"
+expect plan.read(front_door().plan()) == plan.read("@ S\n ┼\n1 .")
+
+test "a damaged code is refused" {
+  expect from_code(each("bb", "bbz", "aaa", "dbh", "zzh", "bbhbba", "é!")) is none
+}
+
+test "a door that's stamped twice turns, and a guest moves" {
+  var blueprint = front_door()
+  for _ in 0..2 { blueprint.stamp(at(1, 1), :door(:three, :north)) }
+  blueprint.stamp(at(2, 2), :load(:guest, :sapphire))
+  expect plan.read(blueprint.plan()) == plan.read("@ .\n ├\n1 S")
+}
+
+test "rubbing out a door takes only what it alone held up" {
+  var blueprint = front_door()
+  blueprint.stamp(at(3, 3), :door(:two, :north))
+  blueprint.stamp(at(2, 2), :bellhop)
+  blueprint.stamp(at(1, 1), :blank)
+  expect plan.read(blueprint.plan()) == plan.read("\n\n  @ .\n   │") and blueprint.lack() == :load
+}
+
+test "whatever is drawn comes back from its code, and can be played if it lacks nothing" (
+  stamps: [(u8, u8)],
+) {
+  var blueprint = front_door()
+  for (kind, choice) in stamps {
+    mark = plan.marks.get(Int(kind) % (plan.marks.size + 1)) else :blank
+    places = blueprint.spots_for(mark)
+    if not places.is_empty() { blueprint.stamp(places[Int(choice) % places.size], mark) }
+  }
+
+  expect from_code(blueprint.code()) == blueprint
+  if blueprint.lack() is none {
+    lobby = plan.read(blueprint.plan()) else panic("it should be playable")
+    expect lobby.doors == blueprint.doors() and not lobby.is_cleared()
+  }
+}
