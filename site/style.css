@@ -38,3 +38,18 @@ button:not(.plain, .primary, .ghost) {
 
   &:hover:enabled { border-color: var(--brass-light); background: #1b3a3a }
 }
+
+/* A lobby and the drawing board share these. */
+.story { color: var(--cream-dim); font-size: 1.02rem }
+h2 { font-family: var(--font-heading); font-size: clamp(1.45rem, 3vw, 2.2rem); font-weight: 400; line-height: 1.1 }
+
+/* The line keeps its height while it's empty, so that the lobby never changes size. */
+.report { min-height: 1.5em; text-align: center; text-wrap: balance; font-size: 1.02rem }
+.controls { display: flex; justify-content: center; gap: .5rem }
+
+@media (max-width: 760px) {
+  .story, .report { font-size: .92rem }
+  .report { min-height: 3em }
+  .controls { gap: .35rem }
+  .controls button { flex: 1; min-height: 2.75rem; padding-inline: .3rem }
+}

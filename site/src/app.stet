@@ -1,15 +1,17 @@
 // The Revolving Hotel: a puzzle of interlocking revolving doors.
 import icons { Icon }
 import ./directory { Directory }
+import ./drafting { DrawingBoard }
 import ./help { Help }
 import ./keys
+import ./lift
 import ./sound
 import ./stage { Stage }
 
 view Page() {
   var shows_help = false
 
-  <div id="top" class="hotel dark" on.keydown={keys.press(event)}>
+  <div id="top" class="hotel dark" on.keydown={if lift.screen == :lobby { keys.press(event) }}>
     <header class="marquee">
       <h1><small>"The"</small>" Revolving Hotel"</h1>
       <div class="switches">
@@ -24,7 +26,12 @@ view Page() {
         </button>
       </div>
     </header>
-    <main><Stage/></main>
+    <main>
+      match lift.screen {
+        :lobby => <Stage/>
+        :drawing_board => <DrawingBoard/>
+      }
+    </main>
     <aside><Directory/></aside>
     if @shows_help { <Help on.close={@shows_help = false}/> }
   </div>

@@ -1,14 +1,15 @@
 // The drawing of a lobby, from the floor up.
+import ./door { Door }
 import ./figures
 import ./grid { Cell }
 import ./layout
-import ./lobby { Load, Lobby }
+import ./lobby { Elevator, Load, Lobby }
 import ./scene { Pose, Scene }
 import ./words
 
 // The marble, the doors' carpets, the elevators and the studs. A click on a cell picks it.
-pub view Ground(lobby: Lobby, on.pick: Cell) {
-  live cells = layout.floor_cells(lobby.doors)
+pub view Ground(doors: [Door], elevators: [Elevator], on.pick: Cell) {
+  live cells = layout.floor_cells(doors)
   live outline = @cells.map(cell => "M{cell.x * 100} {cell.y * 100}h100v100h-100Z").join("")
 
   <path class="outer-trim" d={@outline}/>
@@ -26,10 +27,10 @@ pub view Ground(lobby: Lobby, on.pick: Cell) {
       on.click={on.pick(cell)}
     />
   }
-  for i, door in lobby.doors key i {
+  for i, door in doors key i {
     <g transform={layout.point_of(door.pivot).translation()}><figures.Turntable/></g>
   }
-  for i, elevator in lobby.elevators key i {
+  for i, elevator in elevators key i {
     <g
       data-elevator={elevator.party.name}
       transform={layout.center_of(elevator.cell).translation()}
@@ -37,7 +38,7 @@ pub view Ground(lobby: Lobby, on.pick: Cell) {
       <figures.Elevator party={elevator.party}/>
     </g>
   }
-  for stud in layout.studs(lobby.doors) key (stud.x, stud.y) {
+  for stud in layout.studs(doors) key (stud.x, stud.y) {
     <circle class="stud" r="9" transform={layout.point_of(stud).translation()}/>
   }
 }
@@ -45,12 +46,7 @@ pub view Ground(lobby: Lobby, on.pick: Cell) {
 // The doors, and everyone among them.
 pub view Pieces(lobby: Lobby, scene: Scene) {
   for i, door in lobby.doors key i {
-    <g data-door={words.door_letter(i)} transform={layout.point_of(door.pivot).translation()}>
-      <g class="wings" transform="rotate({scene.angles[i].to_fixed(1)})">
-        <figures.Wings door={door}/>
-      </g>
-      <figures.Hub letter={words.door_letter(i)}/>
-    </g>
+    <LetteredDoor door={door} index={i} angle={scene.angles[i]}/>
   }
   for i, load in lobby.loads key i {
     if scene.loads[i].rise < 1.0 { <Passenger load={load} pose={scene.loads[i]}/> }
@@ -63,6 +59,15 @@ pub view Pieces(lobby: Lobby, scene: Scene) {
       <circle r={14.0 + 26.0 * spark.age} pathLength="16"/>
     </g>
   }
+}
+
+pub view LetteredDoor(door: Door, index: Int, angle: F64) {
+  <g data-door={words.door_letter(index)} transform={layout.point_of(door.pivot).translation()}>
+    <g class="wings" transform="rotate({angle.to_fixed(1)})">
+      <figures.Wings door={door}/>
+    </g>
+    <figures.Hub letter={words.door_letter(index)}/>
+  </g>
 }
 
 view Passenger(load: Load, pose: Pose) {

@@ -35,3 +35,5 @@
 
 .rating { margin-top: .1rem; font-size: .68rem }
 .total { text-align: center }
+.missing .disc { border-style: dashed }
+.caption { color: var(--brass); font-size: .62rem; letter-spacing: .1em; line-height: 1.3; text-transform: uppercase }

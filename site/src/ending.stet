@@ -2,6 +2,7 @@
 import icons { Icon }
 import ./floors
 import ./ledger { near_par }
+import ./lift
 import ./play
 import ./progress
 import ./stars { Stars }
@@ -29,9 +30,14 @@ pub view Ending() {
       }
     </p>
     <div class="choices">
-      if floors.above(play.floor.number) is some(next) {
+      if play.floor.number == floors.missing {
         <button on.click={play.restart()}>"Play again"</button>
-        <button class="primary" autofocus on.click={play.open(next)}>
+        <button class="primary" autofocus on.click={lift.go_to_drawing_board()}>
+          "To the drawing board"
+        </button>
+      } else if floors.above(play.floor.number) is some(next) {
+        <button on.click={play.restart()}>"Play again"</button>
+        <button class="primary" autofocus on.click={lift.go_to(next)}>
           "Going up"<Icon name={icons.arrow_up}/>
         </button>
       } else {

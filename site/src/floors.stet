@@ -9,6 +9,9 @@ pub fn Floor.lobby(self) -> Lobby {
   plan.read(@plan) else panic("floor {@number} has a bad plan")
 }
 
+// The number that's left for the players' own designs.
+pub const missing = 13
+
 pub const all: List<Floor> = [
   Floor {
     number: 1,

@@ -45,7 +45,7 @@ view Lesson(title: Str, drawing: Str, children: view()) {
 
   <section>
     <svg viewBox={layout.view_box(lobby)} aria-hidden="true">
-      <board.Ground lobby={lobby}/>
+      <board.Ground doors={lobby.doors} elevators={lobby.elevators}/>
       if foreseen is :smooth(_, _, trails) { <marks.Tracks trails={trails}/> }
       <board.Pieces lobby={lobby} scene={scene.at_rest(lobby)}/>
       <marks.Preview doors={lobby.doors} foreseen={foreseen}/>

@@ -47,7 +47,7 @@ task animate {
 }
 
 pub fn open(chosen: Floor) {
-  progress.visit(chosen.number)
+  if chosen.number != floors.missing { progress.visit(chosen.number) }
   @floor = chosen
   @game = Game(chosen.lobby())
   settle()
@@ -57,7 +57,10 @@ pub fn go(heading: Heading) {
   before = copy @lobby
   outcome = @game.go(heading)
   if outcome == :stayed { return }
-  if @lobby.is_cleared() { progress.record(@floor.number, @game.now.pushes) }
+  if @lobby.is_cleared() and @floor.number != floors.missing {
+    progress.record(@floor.number, @game.now.pushes)
+  }
+
   @aimed = none
   @jam = if outcome is :jammed(found) { found } else { none }
   if outcome is :pushed(_) { drop_hint() }
@@ -137,7 +140,7 @@ pub fn restart() {
 }
 
 // Forgets what was being shown about the position before.
-fn settle() {
+pub fn settle() {
   @report = ""
   @jam = none
   @aimed = none

@@ -7,8 +7,7 @@
 
 header { display: grid; grid-template-columns: 1fr auto; gap: .3rem 1.5rem; align-items: end }
 hgroup { display: grid; gap: 0 }
-h2 { font-family: var(--font-heading); font-size: clamp(1.45rem, 3vw, 2.2rem); font-weight: 400; line-height: 1.1 }
-.story { grid-column: 1 / -1; color: var(--cream-dim); font-size: 1.02rem }
+.story { grid-column: 1 / -1 }
 
 .score { display: flex; margin: 0; text-align: center }
 .score div { padding-inline: clamp(.55rem, 1.6vw, 1.1rem) }
@@ -33,15 +32,8 @@ h2 { font-family: var(--font-heading); font-size: clamp(1.45rem, 3vw, 2.2rem); f
 
 .room:has(> div) > svg { opacity: .35; transition: opacity .35s }
 
-/* The line keeps its height while it's empty, so that the lobby never changes size. */
-.report { min-height: 1.5em; text-align: center; text-wrap: balance; font-size: 1.02rem }
 .report.jammed { color: #ffab9e }
-.controls { display: flex; justify-content: center; gap: .5rem }
 
 @media (max-width: 760px) {
   .stage { grid-template-rows: auto min(100vw, 56dvh) auto auto }
-  .story, .report { font-size: .92rem }
-  .report { min-height: 3em }
-  .controls { gap: .35rem }
-  .controls button { flex: 1; min-height: 2.75rem; padding-inline: .3rem }
 }

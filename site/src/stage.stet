@@ -54,7 +54,11 @@ view Room() {
   }
 
   <svg viewBox={layout.view_box(play.lobby)} role="group" aria-label="The lobby">
-    <board.Ground lobby={play.lobby} on.pick={_ = play.walk_to(value)}/>
+    <board.Ground
+      doors={play.lobby.doors}
+      elevators={play.lobby.elevators}
+      on.pick={_ = play.walk_to(value)}
+    />
     if @foreseen is some(:smooth(_, _, trails)) { <marks.Tracks trails={trails}/> }
     <board.Pieces lobby={play.lobby} scene={@picture}/>
     if @foreseen is some(foreseen) {

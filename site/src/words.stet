@@ -3,6 +3,7 @@ import ./chain { Jam, Turn }
 import ./game { Outcome }
 import ./grid { Cell }
 import ./lobby { Load, Lobby, Party }
+import ./plan { Mark }
 import ./reach { Push }
 import ./solver { Answer }
 
@@ -14,10 +15,16 @@ pub table guest_name(party: Party) -> Str {
   :amethyst => "Doctor Amethyst"
 }
 
-pub fn load_name(load: Load) -> Text {
-  match load.kind {
-    :guest => guest_name(load.party)
-    :suitcase => "{guest_name(load.party)}'s suitcase"
+pub fn load_name(load: Load) -> Text { mark_name(:load(load.kind, load.party)) }
+
+pub fn mark_name(mark: Mark) -> Text {
+  match mark {
+    :blank => "Eraser"
+    :bellhop => "The bellhop"
+    :door(wings, _) => "A door with {wings.name} wings"
+    :load(:guest, party) => guest_name(party)
+    :load(:suitcase, party) => "{guest_name(party)}'s suitcase"
+    :elevator(party) => "{guest_name(party)}'s elevator"
   }
 }
 

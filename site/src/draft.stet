@@ -1,0 +1,55 @@
+// The player's own design for the thirteenth floor, and what the concierge makes of it.
+import storage
+import extra/undo
+import ./blueprint { Blueprint, Lack, Spot }
+import ./concierge
+import ./floors { Floor }
+import ./plan { Mark }
+
+// Three doors and one guest, so that there's something to change.
+const first_draft = "hddffbjfceeaegikeo"
+
+// The blueprint is kept as its code. Undo would erase another tab's work, so that ends the history.
+live saved = storage.slot("draft", Text(first_draft), on.outside_change: @history.clear())
+var history = undo.History<Text>.new()
+
+pub live design = blueprint.from_code(@saved.value) else Blueprint()
+pub live can_undo = @history.can_undo()
+
+pub fn stamp(spot: Spot, mark: Mark) {
+  var changed = copy @design
+  changed.stamp(spot, mark)
+  save(changed)
+}
+
+pub fn clear() { save(Blueprint()) }
+
+fn save(changed: Blueprint) {
+  if changed == @design { return }
+  @history.record(@saved.value)
+  @saved.set(changed.code())
+}
+
+pub fn undo() {
+  var code = copy @saved.value
+  if @history.undo(edit code) { @saved.set(code) }
+}
+
+pub type Verdict = pending | lacks(Lack) | hopeless | too_hard | sound(Floor)
+
+// A floor can only be played once it has been solved, since that's where its par comes from.
+pub fn inspect(take design: Blueprint, story: Str) -> Verdict {
+  if design.lack() is some(lack) { return :lacks(lack) }
+  lobby = plan.read(design.plan()) else panic("a blueprint that lacks nothing can be read")
+  match await concierge.think(lobby) {
+    none => :too_hard
+    some(:hopeless) => :hopeless
+    some(:route(route)) => :sound(Floor {
+      number: floors.missing,
+      name: "The Missing Floor",
+      story,
+      par: route.size,
+      plan: design.plan(),
+    })
+  }
+}

@@ -1,0 +1,83 @@
+import test_tabs { BrowserTab, css, wait }
+import ./steps { angle_of, open_hotel, place_of, press_all, report, score }
+
+with test_tabs
+
+fn open_drawing_board() -> BrowserTab {
+  tab = open_hotel()
+  tab.click("Floor 13, build your own")
+  wait(1s)
+  tab
+}
+
+fn put(tab: BrowserTab, piece: Str, place: Str) {
+  tab.click(css(`.tool[aria-label="` + piece + `"]`))
+  tab.click(place)
+  wait(1s)
+}
+
+fn draw_front_door(tab: BrowserTab) {
+  tab.click("Clear")
+  put(tab, "A door with four wings", "Corner 1, 1")
+  put(tab, "The bellhop", "Cell at column 1, row 1")
+  put(tab, "Madame Jade", "Cell at column 2, row 1")
+  put(tab, "Madame Jade's elevator", "Cell at column 2, row 2")
+}
+
+test "the first draft is ready to play" {
+  tab = open_drawing_board()
+  expect report(tab).starts_with("This can be cleared") and tab.is_enabled("Play")
+}
+
+test "the board says what's missing, until the floor can be played" {
+  tab = open_drawing_board()
+  tab.click("Clear")
+  expect report(tab) == "Start with a door. The floor comes with it." and tab.is_disabled("Play")
+  put(tab, "A door with two wings", "Corner 1, 1")
+  expect report(tab) == "It needs a bellhop."
+  put(tab, "The bellhop", "Cell at column 1, row 1")
+  expect report(tab) == "It needs a guest or a suitcase."
+  put(tab, "Madame Jade's suitcase", "Cell at column 2, row 1")
+  expect report(tab) == "It needs Madame Jade's elevator."
+  put(tab, "A door with two wings", "Corner 5, 5")
+  put(tab, "Madame Jade's elevator", "Cell at column 6, row 6")
+  expect report(tab) == "This can't be cleared, whatever the bellhop does."
+    and tab.is_disabled("Play")
+  put(tab, "Madame Jade's elevator", "Cell at column 1, row 2")
+  expect report(tab) == "This can be cleared, and its par is 2." and tab.is_enabled("Play")
+}
+
+test "a design is played as it was drawn, and earns none of the hotel's stars" {
+  tab = open_drawing_board()
+  draw_front_door(tab)
+  press_all(tab, "right")
+  tab.click("Play")
+  expect place_of(tab, "Madame Jade") == (150.0, 50.0) and score(tab) == ["0", "1", "–"]
+  press_all(tab, "right")
+  expect tab.is_visible("Cleared in 1 push. It can't be done in fewer.")
+  expect score(tab) == ["1", "1", "–"] and tab.texts(css(".total")) == ["0 of 45 stars"]
+  tab.click("To the drawing board")
+  expect place_of(tab, "The bellhop") == (50.0, 50.0)
+}
+
+test "a door turns when it's placed again, and Undo brings back what was rubbed out" {
+  tab = open_drawing_board()
+  draw_front_door(tab)
+  for _ in 0..2 { put(tab, "A door with three wings", "Corner 1, 1") }
+  expect angle_of(tab, "A") == 90.0
+  put(tab, "Eraser", "Corner 1, 1")
+  expect tab.count(css(".tile")) == 0
+  tab.click("Undo")
+  expect angle_of(tab, "A") == 90.0 and place_of(tab, "Madame Jade") == (150.0, 50.0)
+}
+
+test "a draft lasts through a reload, and Undo can't erase another tab's work" {
+  tab = open_drawing_board()
+  draw_front_door(tab)
+  other = open_drawing_board()
+  put(other, "Madame Jade", "Cell at column 1, row 2")
+  expect tab.is_disabled("Undo")
+  tab.reload()
+  tab.click("Floor 13, build your own")
+  expect place_of(tab, "Madame Jade") == (50.0, 150.0)
+}
