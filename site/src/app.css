@@ -13,6 +13,7 @@
 }
 
 main { grid-area: stage; display: grid }
+.waiting { place-self: center; padding-block: 6rem }
 aside { grid-area: panel; padding: 5px }
 .marquee { grid-area: marquee; display: grid; justify-items: center; gap: .5rem }
 

@@ -1,5 +1,6 @@
 // The Revolving Hotel: a puzzle of interlocking revolving doors.
 import icons { Icon }
+import widgets/toasts
 import ./directory { Directory }
 import ./drafting { DrawingBoard }
 import ./help { Help }
@@ -30,9 +31,13 @@ view Page() {
       match lift.screen {
         :lobby => <Stage/>
         :drawing_board => <DrawingBoard/>
+        :waiting_room => <p class="story waiting" role="status">
+          "The concierge is inspecting the floor that you were sent…"
+        </p>
       }
     </main>
     <aside><Directory/></aside>
+    <toasts.ToastList/>
     if @shows_help { <Help on.close={@shows_help = false}/> }
   </div>
 }

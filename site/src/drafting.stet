@@ -3,6 +3,7 @@ import icons { Icon }
 import ./draft { Verdict }
 import ./floors
 import ./lift
+import ./links
 import ./plan { Mark }
 import ./sheet { Sheet, Stamp }
 import ./words
@@ -56,6 +57,9 @@ pub view DrawingBoard() {
       </button>
       <button disabled={draft.design.marks.is_empty()} on.click={draft.clear()}>
         <Icon name={icons.trash_2}/>"Clear"
+      </button>
+      <button disabled={@verdict is not :sound(_)} on.click={links.share(draft.design)}>
+        <Icon name={icons.link}/>"Copy link"
       </button>
       <button
         class="primary"

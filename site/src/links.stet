@@ -1,0 +1,26 @@
+// Links that carry a design. The whole floor is in the link, so nothing is sent to a server.
+import browser
+import router
+import widgets/toasts
+import ./blueprint { Blueprint }
+
+const prefix = "plan="
+
+// The code of the design in the page's own address.
+pub live code: Text? = router.fragment().strip_prefix(prefix).map(rest => Text(rest))
+
+// Takes the design out of the address, so that a reload doesn't go back to it.
+pub fn forget() {
+  if @code is not none { router.replace("/") }
+}
+
+pub action share(take design: Blueprint) {
+  skip if running
+
+  link = "{window.location.origin}{window.location.pathname}#{prefix}{design.code()}"
+  if await Clipboard.write(link) {
+    toasts.show("The link is copied. Whoever opens it can play this floor.", kind: :success)
+  } else {
+    toasts.show("This browser wouldn't copy the link, so here it is: {link}", duration: 0s)
+  }
+}

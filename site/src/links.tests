@@ -1,0 +1,48 @@
+import test_tabs { css, open_tab, wait }
+import ./steps { open_hotel, place_of, press_all, score }
+
+with test_tabs
+
+const front_door = "/#plan=bbhaaacaiaco"
+
+// The Penthouse, which takes the concierge many frames.
+const penthouse = "/#plan=bbhjbhddchddffbdhchhcbjbjjccapcejegqgiikiackkkko"
+
+test "a copied link opens the same floor in another browser" {
+  tab = open_hotel()
+  tab.click("Floor 13, build your own")
+  wait(1s)
+  tab.click("Copy link")
+  expect tab.is_visible("The link is copied. Whoever opens it can play this floor.")
+  (_, some(fragment)) = (tab.copied() else "").cut('#') else panic("the link has no fragment")
+  friend = open_tab("/#{fragment}", browser: "friend")
+  wait(1s)
+  expect friend.texts(css("h2")) == ["The Missing Floor"] and score(friend) == ["0", "3", "–"]
+  expect place_of(friend, "Colonel Sapphire") == (250.0, 350.0)
+}
+
+test "a floor from a link can be cleared, and leaves the player's own draft alone" {
+  tab = open_hotel(address: front_door)
+  wait(1s)
+  press_all(tab, "right down")
+  tab.click("To the drawing board")
+  expect tab.count(css("[data-door]")) == 3 and tab.address() == "/"
+}
+
+test "a link that's damaged or hopeless says so, and opens the hotel as usual" {
+  (word, excuse) = each(
+    ("bbhaa", "That link is damaged, so its floor can't be opened."),
+    ("bbhjjhaaacaikko", "The concierge couldn't clear the floor in that link, so it stays shut."),
+  )
+  tab = open_hotel(address: "/#plan={word}")
+  wait(1s)
+  expect tab.is_visible(excuse) and tab.texts(css("h2")) == ["The Front Door"]
+}
+
+test "leaving the waiting room is final" {
+  tab = open_hotel(address: penthouse)
+  expect tab.count(css(".waiting")) == 1
+  tab.click("Floor 2, The Vestibule")
+  wait(10s)
+  expect tab.texts(css("h2")) == ["The Vestibule"]
+}
