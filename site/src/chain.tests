@@ -28,6 +28,22 @@ test "a loop of three jams, and the doors that lead to it aren't blamed" {
   expect blamed(jam) == [2, 4, 3] and jam.torn_door() == 4
 }
 
+test "a loop of five jams too" {
+  doors = [door_at(1, 1), door_at(3, 1), door_at(4, 2), door_at(2, 4), door_at(1, 3), door_at(4, 4)]
+  expect react(doors, clockwise(0)) is :turns(_)
+
+  // With one door in place of the two at the bottom right, the ring is odd.
+  odd = [
+    door_at(1, 1),
+    door_at(3, 1),
+    door_at(4, 2),
+    door_at(3, 3, wings: :two, facing: :east),
+    door_at(1, 3),
+  ]
+  :jam(jam) = react(odd, clockwise(0)) else panic("it should jam")
+  expect blamed(jam).sorted() == [0, 1, 2, 3, 4]
+}
+
 // Few places, so that the doors often touch.
 type Place = Int where 0 <= it < 13
 

@@ -57,3 +57,13 @@ test "pointing at a push that would jam shows the loop" {
   tab.hover("Push door B clockwise from column 3, row 1")
   expect tab.count(css(".preview .loop")) == 1 and report(tab) == ""
 }
+
+// D strikes A and E. E strikes B and C, and B strikes C as well.
+test "the doors that only pass a push along to the loop aren't blamed" {
+  tab = open_floor(9)
+  press_all(tab, "up")
+  expect report(tab) == "Jammed! Doors B, C and E make a loop that drives C both ways."
+  expect tab.texts(css(".culprit")) == ["E", "C", "B"] and tab.texts(css(".culprit.torn")) == ["C"]
+  expect tab.attribute(css(".loop"), "points") == "300.0 300.0 400.0 200.0 300.0 100.0"
+  expect tab.count(css("[data-turn='D counterclockwise']:not(.blamed)")) == 1
+}
