@@ -133,3 +133,12 @@ test "the help shows a push, a strike and a jam, and keeps the keys from the gam
   press_all(tab, "right escape")
   expect tab.count(css("dialog")) == 0 and score(tab)[0] == "0"
 }
+
+test "pressing the button of the floor that's open loses nothing that Undo can't bring back" {
+  tab = open_floor(2)
+  press_all(tab, "down")
+  tab.click("Floor 2, The Vestibule")
+  expect score(tab)[0] == "0" and tab.is_focused(css(".room"))
+  tab.click("Undo")
+  expect score(tab)[0] == "1"
+}

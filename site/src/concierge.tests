@@ -49,3 +49,11 @@ test "no floor is too much for the concierge at its start" {
   var search = Search(floors.all[each(0..floors.all.size)].lobby())
   expect search.advance(max_pushes) is some(:route(_))
 }
+
+test "a jam's report goes with its marks, and the hint's words come back" {
+  tab = open_floor(5)
+  press_all(tab, "h right up right")
+  expect report(tab).starts_with("Jammed!")
+  press_all(tab, "left")
+  expect report(tab).starts_with("Push A counterclockwise") and tab.count(css(".loop")) == 0
+}

@@ -40,7 +40,7 @@ pub const all: List<Floor> = [
   Floor {
     number: 3,
     name: "The Gallery",
-    story: "A door with two wings catches on only every other turn. And each guest insists on their own elevator.",
+    story: "The middle door has only two wings, so it catches on every other turn. And each guest insists on their own elevator.",
     par: 3,
     plan: """
       . . 1 . . J

@@ -63,6 +63,6 @@ pub fn view_box(lobby: Lobby) -> Text {
 fn extent(pivots: [Int]) -> (Int, Int) {
   low = pivots.min() else panic("a lobby has a door")
   high = pivots.max() else panic("a lobby has a door")
-  size = max((high - low) * 100 + 250, 340)
+  size = max((high - low) * 100 + 250, 300)
   ((low + high) * 50 - size / 2, size)
 }

@@ -16,6 +16,7 @@ pub live floor_number = if @screen == :lobby { play.floor.number } else { floors
 pub fn go_to(floor: Floor) {
   play.open(floor)
   arrive(:lobby)
+  Window.focus("room")
 }
 
 pub fn go_to_drawing_board() {

@@ -14,7 +14,12 @@ pub var floor = floors.numbered(progress.ledger.floor) else floors.all[0]
 pub var game = Game(@floor.lobby())
 
 // What the last move did, in words.
-pub var report = ""
+var report = ""
+
+// What the concierge said. It stays good while the bellhop only walks.
+var advice = ""
+
+pub live caption = if @report.is_empty() { @advice } else { @report }
 
 // The jam that the last push ran into, which stays marked until the next move.
 pub var jam: Jam? = none
@@ -48,8 +53,8 @@ task animate {
 
 pub fn open(chosen: Floor) {
   if chosen.number != floors.missing { progress.visit(chosen.number) }
+  if chosen == @floor { @game.restart() } else { @game = Game(chosen.lobby()) }
   @floor = chosen
-  @game = Game(chosen.lobby())
   settle()
 }
 
@@ -64,12 +69,7 @@ pub fn go(heading: Heading) {
   @aimed = none
   @jam = if outcome is :jammed(found) { found } else { none }
   if outcome is :pushed(_) { drop_hint() }
-
-  // What the concierge said stays while the bellhop walks over to follow it.
-  if outcome != :walked or not (@hint is not none or ask_for_hint.running) {
-    @report = words.outcome_report(outcome, before, @lobby)
-  }
-
+  @report = words.outcome_report(outcome, before, @lobby)
   show(beats_of(before, heading, outcome))
 }
 
@@ -111,17 +111,22 @@ pub action ask_for_hint() {
   skip if running
 
   if @lobby.is_cleared() { return }
-  @jam = none
-  @report = "The concierge is thinking…"
+  advise("The concierge is thinking…")
   answer = await concierge.think(@lobby)
   @hint = if answer is some(:route(route)) { route.first() } else { none }
+  advise(words.hint_report(answer, @lobby))
+}
+
+fn advise(said: Str) {
+  @advice = said
+  @report = ""
   @jam = none
-  @report = words.hint_report(answer, @lobby)
 }
 
 fn drop_hint() {
   ask_for_hint.stop()
   @hint = none
+  @advice = ""
 }
 
 pub fn undo() {

@@ -20,11 +20,11 @@ pub view Stage() {
       <Score/>
       <p class="story">{play.floor.story}</p>
     </header>
-    <div class="room" tabindex="-1">
+    <div id="room" class="room" tabindex="-1">
       <Room/>
       if play.lobby.is_cleared() and play.reel.is_idle() { <Ending/> }
     </div>
-    <p class="report" class.jammed={play.jam is not none} role="status">{play.report}</p>
+    <p class="report" class.jammed={play.jam is not none} role="status">{play.caption}</p>
     <Controls/>
   </section>
 }
