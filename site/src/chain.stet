@@ -75,6 +75,7 @@ pub fn react(doors: [Door], push: Turn) -> Reaction {
   var turns: List<Turn> = [push], chains: List<List<Turn>> = [[push]]
   var done = 0
   while done < turns.size {
+    // A jam is reported as two of these chains.
     invariant leads_to_each(doors, push, chains, turns)
 
     invariant every i in 0..done { is_passed_on(doors, turns[i], turns) }
@@ -176,7 +177,10 @@ pub proof fn blames_an_odd_loop(doors: [Door], jam: Jam) {
       and every i in 1..ring.size { are_linked(doors, ring[i - 1], ring[i]) }
   }
 
+  // The chains start with one spin and end with opposite ones, so just one has an even length.
   spins_alternate(doors, jam.one, jam.one.size - 1)
+
+  // The same holds along the other chain.
   spins_alternate(doors, jam.other, jam.other.size - 1)
 }
 

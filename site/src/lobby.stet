@@ -159,10 +159,6 @@ pub fn Lobby.push(edit self, heading: Heading) -> Reaction? {
       invariant every i, load in old @loads { @loads[i].is_delivered == load.is_delivered }
 
       @turn(turn)
-      prove every from: Cell {
-        ride(old @doors, turns[..at + 1], from)
-          == (old @doors)[turn.door].carry(ride(old @doors, turns[..at], from), turn.spin)
-      }
     }
 
     @deliver()
