@@ -142,3 +142,23 @@ test "pressing the button of the floor that's open loses nothing that Undo can't
   tab.click("Undo")
   expect score(tab)[0] == "1"
 }
+
+test "a T is drawn with its gap on the right side" {
+  // Door A's stem points east, so it has no wing to the west.
+  tab = open_floor(5)
+  expect angle_of(tab, "A") == 90.0
+  wings = [0, 90, 180, 270].map(
+    angle => tab.count(css("[data-door=A] .wing[transform='rotate({angle})']"))
+  )
+  expect wings == [1, 1, 0, 1]
+}
+
+test "guests, suitcases and elevators are drawn in their own party's color and shape" {
+  tab = open_floor(7)
+  expect tab.count(css(`[aria-label="Colonel Sapphire's suitcase"] .sapphire .grip`)) == 1
+  expect tab.count(css("[aria-label='Colonel Sapphire'] .sapphire .skin")) == 1
+  for party in ["sapphire", "jade"] {
+    sign = tab.attribute(css("[data-elevator={party}] .{party} .sign"), "d")
+    expect sign == tab.attribute(css(".load .{party}:has(.skin) .emblem"), "d")
+  }
+}

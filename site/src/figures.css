@@ -15,7 +15,7 @@
 .whiskers, .glove { fill: #fffaf0; stroke: var(--ink); stroke-width: 1.4 }
 .buttons { stroke: var(--brass-light); stroke-width: 3.6 }
 .braid { stroke: var(--brass-light); stroke-width: 3; stroke-linecap: butt }
-.handle { fill: none; stroke: var(--ink); stroke-width: 4 }
+.grip { fill: none; stroke: var(--ink); stroke-width: 4 }
 .emblem { fill: #fffaf0 }
 
 .car { fill: color-mix(in srgb, var(--party) 24%, #fffaf0); stroke: var(--party); stroke-width: 5 }

@@ -71,7 +71,7 @@ view Guest(party: Party) {
 
 view Suitcase(party: Party) {
   <ellipse class="shadow" cy="20" rx="26" ry="6"/>
-  <path class="handle" d="M-8 -14V-21H8V-14"/>
+  <path class="grip" d="M-8 -14V-21H8V-14"/>
   <rect class="coat" x="-24" y="-14" width="48" height="34" rx="5"/>
   <path class="braid" d="M-15 -13V19M15 -13V19"/>
   <path class="emblem" d={emblem(party)} transform="translate(0 3) scale(.8)"/>

@@ -67,3 +67,12 @@ test "the doors that only pass a push along to the loop aren't blamed" {
   expect tab.attribute(css(".loop"), "points") == "300.0 300.0 400.0 200.0 300.0 100.0"
   expect tab.count(css("[data-turn='D counterclockwise']:not(.blamed)")) == 1
 }
+
+test "a preview's arrows curl the way that their doors would turn, and its burst is on the stud" {
+  tab = open_floor(3)
+  press_all(tab, "right")
+  tab.hover("Push door B counterclockwise from column 3, row 2")
+  expect tab.attribute(css("[data-turn^=B]"), "transform") == "translate(300.0 100.0) scale(-1 1)"
+  expect tab.attribute(css("[data-turn^=C]"), "transform") == "translate(500.0 100.0) scale(1 1)"
+  expect [200, 400].all(x => tab.count(css(".burst[transform^='translate({x}.0 100.0)']")) == 1)
+}

@@ -1,3 +1,4 @@
+import ./floors
 import ./grid { Cell }
 import ./helpers { lobby_of }
 
@@ -14,4 +15,45 @@ test "a search that's cut short has no answer yet, and can go on" {
   var search = Search(lobby_of("@ S\n ┼\n1 ."))
   expect search.advance(1) is none
   expect search.advance(10) is some(:route([_, _]))
+}
+
+// The fewest pushes, by a search that compares whole lobbies and so needs no fingerprints.
+fn plain_par(start: Lobby) -> Int? {
+  var seen = Set.of([start]), frontier: List<Lobby> = [start], pushes = 0
+  while not frontier.is_empty() {
+    if frontier.any(lobby => lobby.is_cleared()) { return pushes }
+    for lobby in replace(edit frontier, []) {
+      for push in reach.pushes(lobby) {
+        var next = lobby
+        _ = reach.make_push(edit next, push)
+        if seen.has(next) { continue }
+        seen.add(next)
+        frontier.push(next)
+      }
+    }
+
+    pushes += 1
+  }
+
+  none
+}
+
+type SmallFloor = Int where 0 <= it < 6
+
+test "the search agrees with a plain one, wherever the player has got to" (
+  floor: SmallFloor,
+  choices: [u8],
+) {
+  var lobby = floors.all[floor].lobby()
+  for choice in choices {
+    pushes = reach.pushes(lobby)
+    _ = reach.make_push(edit lobby, pushes[Int(choice) % pushes.size])
+  }
+
+  expect plain_par(lobby) == if solve(lobby) is :route(route) { some(route.size) } else { none }
+}
+
+test "each way that a T can face has its own fingerprint" {
+  prints = ["┴", "├", "┬", "┤"].map(door => fingerprint(lobby_of("@ .\n {door}")))
+  expect Set.of(prints).size == 4
 }
