@@ -19,6 +19,12 @@ pub type Pivot = Corner where 0 < it.x < max_span and 0 < it.y < max_span and (i
 pub data Door { pivot: Pivot, wings: Wings, facing: Heading }
 
 pub fn Door.has_wing(self, heading: Heading) -> Bool {
+  // How far this heading goes the way that the door faces: 1 ahead, 0 sideways and -1 behind.
+  spec ahead = heading.dx * @facing.dx + heading.dy * @facing.dy
+  claim if @wings == :two { result == (ahead != 0) }
+  claim if @wings == :three { result == (ahead >= 0) }
+  claim if @wings == :four { result }
+
   match @wings {
     :two => heading == @facing or heading == @facing.reversed()
     :three => heading != @facing.reversed()
@@ -33,13 +39,27 @@ pub fn Door.turned(self, spin: Spin) -> Door {
   Door { ..self, facing: @facing.turned(spin) }
 }
 
+// How far the middle of a cell is to the east and to the south of a door's pivot, in half cells.
+// The claims measure from there, so that they share none of the code's comparisons.
+pub spec fn east_of(door: Door, cell: Cell) -> Int { 2 * (cell.x - door.pivot.x) + 1 }
+pub spec fn south_of(door: Door, cell: Cell) -> Int { 2 * (cell.y - door.pivot.y) + 1 }
+
 pub fn Door.covers(self, cell: Cell) -> Bool {
+  claim result == (east_of(self, cell).abs() == 1 and south_of(self, cell).abs() == 1)
+
   @pivot.x - 1 <= cell.x <= @pivot.x and @pivot.y - 1 <= cell.y <= @pivot.y
 }
 
 // Where a quarter turn takes whatever is on this cell.
 pub fn Door.carry(self, cell: Cell, spin: Spin) -> Cell {
   claim if @covers(cell) { @covers(result) and result != cell } else { result == cell }
+
+  // It goes round the pivot just as `Heading.turned` takes a wing round.
+  spec way = if spin == :clockwise { 1 } else { -1 }
+  claim if @covers(cell) {
+    east_of(self, result) == -way * south_of(self, cell)
+      and south_of(self, result) == way * east_of(self, cell)
+  }
 
   if not @covers(cell) { return cell }
   (dx, dy) = (cell.x - @pivot.x, cell.y - @pivot.y)
@@ -51,6 +71,13 @@ pub fn Door.carry(self, cell: Cell, spin: Spin) -> Cell {
 
 // Whether one of this door's wings is in the way of a step from this cell.
 pub fn Door.blocks(self, cell: Cell, heading: Heading) -> Bool {
+  // A step crosses a wing when the middle of the step is the middle of the wing.
+  claim result == any wing: Heading {
+    @has_wing(wing)
+      and east_of(self, cell) + heading.dx == wing.dx
+      and south_of(self, cell) + heading.dy == wing.dy
+  }
+
   if not (@covers(cell) and @covers(cell.next(heading))) { return false }
   @has_wing(match heading {
     :east | :west => if cell.y < @pivot.y { :north } else { :south }
@@ -67,6 +94,11 @@ pub fn Door.spin_toward(self, cell: Cell, heading: Heading) -> Spin {
 }
 
 pub fn Door.has_tip_on(self, corner: Corner) -> Bool {
+  // A wing is one cell long.
+  claim result == any wing: Heading {
+    @has_wing(wing) and corner.x - @pivot.x == wing.dx and corner.y - @pivot.y == wing.dy
+  }
+
   Heading.all.any(heading => @has_wing(heading) and @pivot.next(heading) == corner)
 }
 
@@ -90,6 +122,24 @@ pub fn Door.strike_point(self, spin: Spin, other: Door) -> Corner? {
 
 pub fn Door.strikes(self, spin: Spin, other: Door) -> Bool {
   @strike_point(spin, other) is not none
+}
+
+pub proof fn has_the_wings_of_its_name(door: Door) {
+  claim Heading.all.count(heading => door.has_wing(heading)) == door.wings.count
+}
+
+// No wing can be walked through from behind.
+pub proof fn blocks_both_ways(door: Door, cell: Cell, heading: Heading) {
+  require door.blocks(cell, heading)
+  claim door.blocks(cell.next(heading), heading.reversed())
+}
+
+// No wing lies on another door's wing or touches its pivot, so a push is on just one door, and
+// doors meet only at their tips.
+pub proof fn wings_never_overlap(door: Door, other: Door, cell: Cell, heading: Heading) {
+  require door.pivot != other.pivot
+  claim not (door.blocks(cell, heading) and other.blocks(cell, heading))
+  claim not door.has_tip_on(other.pivot)
 }
 
 // Someone who goes from one cell to another while `door` turns has crossed no wing.

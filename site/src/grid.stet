@@ -33,7 +33,11 @@ pub fn Heading.turned(self, spin: Spin) -> Heading {
   }
 }
 
-pub fn Heading.reversed(self) -> Heading { @turned(:clockwise).turned(:clockwise) }
+pub fn Heading.reversed(self) -> Heading {
+  claim result.dx == -@dx and result.dy == -@dy
+
+  @turned(:clockwise).turned(:clockwise)
+}
 
 pub fn Cell.next(self, heading: Heading) -> Cell { Cell { x: @x + heading.dx, y: @y + heading.dy } }
 

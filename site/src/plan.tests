@@ -1,3 +1,5 @@
+import ./grid { Heading }
+
 test "a plan gives each thing its place" {
   lobby = read("@ .\n ┼\n. S j\n   ┴\n  . 1") else panic("it should be read")
   expect lobby.bellhop == Cell { x: 0, y: 0 }
@@ -16,4 +18,19 @@ test "a plan needs one bellhop, everyone on the floor, and doors on their own co
   expect read("@ .\n ┼\n. .") is not none
   expect read(each(". .\n ┼\n. .", "@ @\n ┼\n. .", "@ . S\n ┼\n. .", "@ .\n ┼ ┼", "@┼", "@ ?\n ┼"))
     is none
+}
+
+test "a door has the wings that its glyph shows" {
+  (glyph, wings) = each(
+    ("│", "north south"),
+    ("─", "east west"),
+    ("┴", "north east west"),
+    ("├", "north east south"),
+    ("┬", "east south west"),
+    ("┤", "north south west"),
+    ("┼", "north east south west"),
+  )
+  door = (read("@ .\n {glyph}") else panic("it should be read")).doors[0]
+  expect Heading.all.filter(wing => door.has_wing(wing)).map(wing => Text(wing.name)).join(" ")
+    == wings
 }
