@@ -3,7 +3,7 @@ import ./lobby { Lobby }
 import ./plan
 
 // `par` is the fewest pushes that can clear the floor.
-pub data Floor { key number: Int, name: Text, story: Text, par: Int, plan: Text }
+pub data Floor { key number: Int, name: Text, story: Text, par: Size, plan: Text }
 
 pub fn Floor.lobby(self) -> Lobby {
   plan.read(@plan) else panic("floor {@number} has a bad plan")
