@@ -3,6 +3,8 @@
 import ./door { Door }
 import ./grid { Corner, Spin }
 
+part proofs/chain
+
 // A quarter turn of the door at this place in the lobby's list.
 pub data Turn { door: Int, spin: Spin }
 
@@ -60,6 +62,25 @@ pub spec fn is_run(doors: [Door], push: Turn, turns: [Turn]) -> Bool {
     }
 }
 
+// One door is struck by an earlier turn than the other is, or by the same turn and has an earlier
+// letter.
+pub spec fn is_struck_sooner(doors: [Door], turns: [Turn], one: Int, other: Int) -> Bool {
+  any at in 0..turns.size {
+    strikes_door(doors, turns[at], one)
+      and (every earlier in 0..at { not strikes_door(doors, turns[earlier], other) })
+      and (one < other or not strikes_door(doors, turns[at], other))
+  }
+}
+
+// After the pushed door, the doors turn in the order that they're struck.
+pub spec fn is_in_order(doors: [Door], turns: [Turn]) -> Bool {
+  every later in 1..turns.size {
+    every sooner in 1..later {
+      is_struck_sooner(doors, turns, turns[sooner].door, turns[later].door)
+    }
+  }
+}
+
 // For each turn, the chain in the same place goes from the push to that turn.
 spec fn leads_to_each(doors: [Door], push: Turn, chains: [List<Turn>], turns: [Turn]) -> Bool {
   chains.size == turns.size and every i, chain in chains {
@@ -70,6 +91,7 @@ spec fn leads_to_each(doors: [Door], push: Turn, chains: [List<Turn>], turns: [T
 pub fn react(doors: [Door], push: Turn) -> Reaction {
   require 0 <= push.door < doors.size
   claim if result is :turns(turns) { is_run(doors, push, turns) }
+  claim if result is :turns(turns) { is_in_order(doors, turns) }
   claim if result is :jam(jam) { is_jam(doors, jam) and jam.one[0] == push }
 
   var turns: List<Turn> = [push], chains: List<List<Turn>> = [[push]]
@@ -79,6 +101,7 @@ pub fn react(doors: [Door], push: Turn) -> Reaction {
     invariant leads_to_each(doors, push, chains, turns)
 
     invariant every i in 0..done { is_passed_on(doors, turns[i], turns) }
+    invariant is_in_order(doors, turns) and are_struck_before(doors, turns, done, 0)
 
     driver = turns[done]
     for door in 0..doors.size {
@@ -92,12 +115,15 @@ pub fn react(doors: [Door], push: Turn) -> Reaction {
         }
       }
 
+      invariant is_in_order(doors, turns) and are_struck_before(doors, turns, done, door)
+
       if not doors[driver.door].strikes(driver.spin, doors[door]) { continue }
       driven = Turn { door, spin: driver.spin.reversed() }
       chain = chains[done] + [driven]
       if turns.find_where(turn => turn.door == door) is some(earlier) {
         if turns[earlier] != driven { return :jam(Jam { one: chains[earlier], other: chain }) }
       } else {
+        proof appending_keeps_the_order(doors, turns, done, driven)
         turns.push(driven)
         chains.push(chain)
       }
@@ -144,6 +170,18 @@ pub proof fn jams_are_unavoidable(doors: [Door], push: Turn, turns: [Turn], jam:
     run_follows_chain(doors, push, turns, jam.one, jam.one.size - 1)
     run_follows_chain(doors, push, turns, jam.other, jam.other.size - 1)
   }
+}
+
+// The rules leave no choice about the order either, and so none about where anyone ends up.
+pub proof fn order_is_fixed(doors: [Door], push: Turn, one: [Turn], other: [Turn]) {
+  require is_run(doors, push, one) and is_in_order(doors, one)
+  require is_run(doors, push, other) and is_in_order(doors, other)
+  claim one == other
+
+  spec shared = min(one.size, other.size)
+  runs_start_alike(doors, push, one, other, shared)
+  if shared < one.size { next_turn_is_ahead(doors, push, one, other, shared) }
+  if shared < other.size { next_turn_is_ahead(doors, push, other, one, shared) }
 }
 
 proof fn run_follows_chain(doors: [Door], push: Turn, turns: [Turn], chain: [Turn], at: Int) {

@@ -22,6 +22,12 @@ test "a loop of four doors turns, and each door only once" {
     == :turns([clockwise(0), counterclockwise(1), counterclockwise(3), clockwise(2)])
 }
 
+test "doors turn in the order that they're struck, and only then by their letters" {
+  doors = [door_at(1, 1), door_at(3, 1), door_at(9, 1), door_at(5, 1), door_at(7, 1)]
+  :turns(turns) = react(doors, clockwise(3)) else panic("it should turn")
+  expect turns.map(turn => turn.door) == [3, 1, 4, 0, 2]
+}
+
 test "a loop of three jams, and the doors that lead to it aren't blamed" {
   doors = [door_at(1, 1), door_at(3, 1), door_at(5, 1), door_at(7, 1), door_at(6, 2)]
   :jam(jam) = react(doors, clockwise(0)) else panic("it should jam")

@@ -1,0 +1,76 @@
+// The steps behind chain.stet's claims.
+part of chain
+
+// `react` tries each driver against each door. All these turns were found before this pair.
+spec fn are_struck_before(doors: [Door], turns: [Turn], driver: Int, door: Int) -> Bool {
+  every i in 1..turns.size {
+    any at in 0..turns.size {
+      strikes_door(doors, turns[at], turns[i].door)
+        and (at < driver or (at == driver and turns[i].door < door))
+    }
+  }
+}
+
+proof fn appending_keeps_the_order(doors: [Door], turns: [Turn], driver: Int, driven: Turn) {
+  require 0 <= driver < turns.size and strikes_door(doors, turns[driver], driven.door)
+  require every turn in turns { turn.door != driven.door }
+  require every i in 0..driver { is_passed_on(doors, turns[i], turns) }
+  require is_in_order(doors, turns) and are_struck_before(doors, turns, driver, driven.door)
+
+  spec longer = turns + [driven]
+  claim is_in_order(doors, longer) and are_struck_before(doors, longer, driver, driven.door + 1)
+
+  prove every i in 0..turns.size { longer[i] == turns[i] }
+  prove every i in 0..driver { not strikes_door(doors, turns[i], driven.door) }
+  prove every i in 1..turns.size { is_struck_sooner(doors, longer, turns[i].door, driven.door) }
+  prove every later in 1..turns.size {
+    every sooner in 1..later {
+      is_struck_sooner(doors, longer, turns[sooner].door, turns[later].door)
+    }
+  } by {
+    prove is_struck_sooner(doors, turns, turns[sooner].door, turns[later].door)
+  }
+}
+
+proof fn runs_start_alike(doors: [Door], push: Turn, one: [Turn], other: [Turn], count: Int) {
+  require is_run(doors, push, one) and is_in_order(doors, one)
+  require is_run(doors, push, other) and is_in_order(doors, other)
+  require 1 <= count <= min(one.size, other.size)
+  claim every i in 0..count { one[i] == other[i] }
+
+  if count > 1 {
+    spec at = count - 1
+    runs_start_alike(doors, push, one, other, at)
+    next_turn_is_ahead(doors, push, one, other, at)
+    next_turn_is_ahead(doors, push, other, one, at)
+    if one[at] != other[at] {
+      prove is_struck_sooner(doors, one, one[at].door, other[at].door)
+      prove is_struck_sooner(doors, other, other[at].door, one[at].door)
+      prove any j in 0..at {
+        strikes_door(doors, one[j], one[at].door) and strikes_door(doors, other[j], one[at].door)
+      }
+
+      prove any j in 0..at {
+        strikes_door(doors, one[j], other[at].door)
+          and strikes_door(doors, other[j], other[at].door)
+      }
+    }
+  }
+}
+
+// If two runs are alike so far, the next turn of one is still to come in the other.
+proof fn next_turn_is_ahead(doors: [Door], push: Turn, one: [Turn], other: [Turn], at: Int) {
+  require is_run(doors, push, one) and is_run(doors, push, other)
+  require 1 <= at < one.size and at <= other.size and every i in 0..at { one[i] == other[i] }
+  claim any later in at..other.size { other[later] == one[at] }
+
+  prove every j in 0..at {
+    if drives(doors, one[j], one[at]) { other.has(one[at]) }
+  } by {
+    prove is_passed_on(doors, other[j], other)
+    prove one[at] == Turn { door: one[at].door, spin: other[j].spin.reversed() }
+  }
+
+  prove other.has(one[at])
+  prove every i in 0..at { other[i] != one[at] }
+}
