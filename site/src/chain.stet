@@ -39,6 +39,27 @@ pub spec fn is_jam(doors: [Door], jam: Jam) -> Bool {
     and jam.one[jam.one.size - 1].spin != jam.other[jam.other.size - 1].spin
 }
 
+// Two chains have a door in common only while they're still the same chain. Said of a chain and
+// itself, this means that it has no door twice.
+pub spec fn never_rejoin(one: [Turn], other: [Turn]) -> Bool {
+  every i in 0..one.size {
+    every j in 0..other.size {
+      if one[i].door == other[j].door {
+        i == j and every k in 0..=i { one[k] == other[k] }
+      }
+    }
+  }
+}
+
+// The jam's chains part once, and don't meet again until the strike that tears the door.
+pub spec fn forks_once(jam: Jam) -> Bool {
+  if jam.other.size == 0 { return false }
+  lead_up = jam.other[..jam.other.size - 1]
+  never_rejoin(jam.one, jam.one)
+    and never_rejoin(lead_up, lead_up)
+    and never_rejoin(jam.one, lead_up)
+}
+
 pub spec fn turns_each_once(doors: [Door], turns: [Turn]) -> Bool {
   every i in 0..turns.size {
     0 <= turns[i].door < doors.size and every j in 0..i { turns[j].door != turns[i].door }
@@ -93,19 +114,20 @@ pub fn react(doors: [Door], push: Turn) -> Reaction {
   claim if result is :turns(turns) { is_run(doors, push, turns) }
   claim if result is :turns(turns) { is_in_order(doors, turns) }
   claim if result is :jam(jam) { is_jam(doors, jam) and jam.one[0] == push }
+  claim if result is :jam(jam) { forks_once(jam) }
 
   var turns: List<Turn> = [push], chains: List<List<Turn>> = [[push]]
   var done = 0
   while done < turns.size {
     // A jam is reported as two of these chains.
-    invariant leads_to_each(doors, push, chains, turns)
+    invariant leads_to_each(doors, push, chains, turns) and make_a_tree(chains, turns)
 
     invariant every i in 0..done { is_passed_on(doors, turns[i], turns) }
     invariant is_in_order(doors, turns) and are_struck_before(doors, turns, done, 0)
 
     driver = turns[done]
     for door in 0..doors.size {
-      invariant leads_to_each(doors, push, chains, turns)
+      invariant leads_to_each(doors, push, chains, turns) and make_a_tree(chains, turns)
 
       invariant turns[done] == driver
         and every i in 0..done { is_passed_on(doors, turns[i], turns) }
@@ -121,9 +143,11 @@ pub fn react(doors: [Door], push: Turn) -> Reaction {
       driven = Turn { door, spin: driver.spin.reversed() }
       chain = chains[done] + [driven]
       if turns.find_where(turn => turn.door == door) is some(earlier) {
+        prove chain[..chain.size - 1] == chains[done]
         if turns[earlier] != driven { return :jam(Jam { one: chains[earlier], other: chain }) }
       } else {
         proof appending_keeps_the_order(doors, turns, done, driven)
+        proof branching_keeps_the_tree(chains, turns, done, driven)
         turns.push(driven)
         chains.push(chain)
       }
@@ -220,6 +244,20 @@ pub proof fn blames_an_odd_loop(doors: [Door], jam: Jam) {
 
   // The same holds along the other chain.
   spins_alternate(doors, jam.other, jam.other.size - 1)
+}
+
+// The loop that the page marks goes through at least three doors, and through each just once.
+pub proof fn blames_no_door_twice(doors: [Door], jam: Jam) {
+  require is_jam(doors, jam) and forks_once(jam)
+  claim if jam.from_fork() returns trimmed {
+    if trimmed.ring() returns ring { ring.size >= 3 and turns_each_once(doors, ring) }
+  }
+
+  if jam.from_fork() returns trimmed {
+    trimming_keeps_the_jam(doors, jam)
+    trimming_parts_the_chains(doors, jam)
+    parted_chains_make_a_ring(doors, trimmed)
+  }
 }
 
 proof fn spins_alternate(doors: [Door], chain: [Turn], at: Int) {

@@ -74,3 +74,52 @@ proof fn next_turn_is_ahead(doors: [Door], push: Turn, one: [Turn], other: [Turn
   prove other.has(one[at])
   prove every i in 0..at { other[i] != one[at] }
 }
+
+// The chains branch from one another, and use only these turns.
+spec fn make_a_tree(chains: [List<Turn>], turns: [Turn]) -> Bool {
+  opaque
+  every one in chains {
+    (every turn in one { turns.has(turn) }) and every other in chains { never_rejoin(one, other) }
+  }
+}
+
+proof fn branching_keeps_the_tree(chains: [List<Turn>], turns: [Turn], from: Int, driven: Turn) {
+  require make_a_tree(chains, turns) and 0 <= from < chains.size
+  require every turn in turns { turn.door != driven.door }
+  claim make_a_tree(chains + [chains[from] + [driven]], turns + [driven])
+
+  spec branch = chains[from] + [driven]
+  prove every chain in chains {
+    every turn in chain { turn.door != driven.door }
+  }
+
+  prove every chain in chains { never_rejoin(chain, branch) and never_rejoin(branch, chain) } by {
+    prove never_rejoin(chain, chains[from]) and never_rejoin(chains[from], chain)
+  }
+
+  prove never_rejoin(chains[from], chains[from])
+  prove never_rejoin(branch, branch)
+}
+
+// The chains have only their first door in common, apart from the torn one.
+spec fn part_at_once(jam: Jam) -> Bool {
+  (every i in 0..jam.one.size {
+    every j in 0..i { jam.one[i].door != jam.one[j].door }
+  })
+    and every i in 1..jam.other.size - 1 {
+      (every turn in jam.one { turn.door != jam.other[i].door })
+        and every j in 0..i { jam.other[i].door != jam.other[j].door }
+    }
+}
+
+proof fn trimming_parts_the_chains(doors: [Door], jam: Jam) {
+  require is_jam(doors, jam) and forks_once(jam)
+  claim if jam.from_fork() returns trimmed { part_at_once(trimmed) }
+}
+
+proof fn parted_chains_make_a_ring(doors: [Door], jam: Jam) {
+  require is_jam(doors, jam) and part_at_once(jam)
+  claim if jam.ring() returns ring { ring.size >= 3 and turns_each_once(doors, ring) }
+
+  blames_an_odd_loop(doors, jam)
+}
