@@ -2,7 +2,7 @@
 import extra/undo
 import ./chain { Jam, Turn }
 import ./grid { Heading }
-import ./lobby { Load, Lobby }
+import ./lobby { Load, Lobby, can_step, faces_a_wing, is_jammed, is_push, is_step }
 
 pub data Position { lobby: Lobby, pushes: Int = 0 }
 
@@ -17,6 +17,20 @@ pub fn Game.new(lobby: Lobby) -> Game {
 
 // The bellhop pushes if there's a wing that way, and otherwise tries to walk.
 pub fn Game.go(edit self, heading: Heading) -> Outcome {
+  // He walks or pushes whenever the rules let him, until the floor is cleared.
+  spec was = old @now.lobby
+  claim (result == :walked) == (not was.is_cleared() and can_step(was, was.bellhop, heading))
+  claim (result is :pushed(_) | :jammed(_)) == (not was.is_cleared() and faces_a_wing(was, heading))
+
+  // The lobby afterward, and what's reported, are what `Lobby.walk` or `Lobby.push` gives.
+  claim match result {
+    :walked => is_step(was, heading, @now.lobby)
+    :pushed(turns) => is_push(was, heading, turns, @now.lobby)
+    :jammed(jam) => is_jammed(was, heading, jam)
+    :bumped(load) => not was.is_cleared() and was.load_on(was.bellhop.next(heading)) == load
+    :stayed => was.is_cleared() or not lobby.is_floor(was.doors, was.bellhop.next(heading))
+  }
+
   // Walking is free, and so is a jam.
   claim @now.pushes == old @now.pushes + if result is :pushed(_) { 1 } else { 0 }
   claim result is :walked | :pushed(_) or identical(@now, old @now)

@@ -1,5 +1,5 @@
 // A lobby, and the two things that the bellhop can do in it: walk and push.
-import ./chain { Reaction, Turn }
+import ./chain { Jam, Reaction, Turn }
 import ./door { Door }
 import ./grid { Cell, Heading, Spin }
 
@@ -68,6 +68,8 @@ pub fn Lobby.load_on(self, cell: Cell) -> Load? {
 
 // Whether the bellhop could walk one step from this cell.
 pub fn Lobby.is_open(self, from: Cell, heading: Heading) -> Bool {
+  claim result == can_step(self, from, heading)
+
   to = from.next(heading)
   is_floor(@doors, to) and @load_on(to) is none and @turn_by(from, heading) is none
 }
@@ -86,13 +88,8 @@ pub fn Lobby.turn_by(self, from: Cell, heading: Heading) -> Turn? {
 }
 
 pub fn Lobby.walk(edit self, heading: Heading) -> Bool {
-  spec to = (old @bellhop).next(heading)
-  claim result
-    == (is_floor(@doors, to)
-      and (every door in @doors { not door.blocks(old @bellhop, heading) })
-      and every load in @loads { load.is_delivered or load.cell != to })
-  claim @bellhop == if result { to } else { old @bellhop }
-  claim @doors == old @doors and @loads == old @loads and @elevators == old @elevators
+  claim result == can_step(old self, old @bellhop, heading)
+  claim if result { is_step(old self, heading, self) } else { identical(self, old self) }
 
   if not @is_open(@bellhop, heading) { return false }
   @bellhop = @bellhop.next(heading)
@@ -150,6 +147,11 @@ pub fn Lobby.push(edit self, heading: Heading) -> Reaction? {
     every load in @loads { load.is_delivered == is_at_elevator(@elevators, load) }
   }
 
+  // These say the same in the terms that the game and the search use.
+  claim (result is none) == not faces_a_wing(old self, heading)
+  claim if result is some(:turns(turns)) { is_push(old self, heading, turns, self) }
+  claim if result is some(:jam(jam)) { is_jammed(old self, heading, jam) }
+
   reaction = chain.react(@doors, try @turn_by(@bellhop, heading))
   if reaction is :turns(turns) {
     for at, turn in turns {
@@ -165,6 +167,77 @@ pub fn Lobby.push(edit self, heading: Heading) -> Reaction? {
   }
 
   reaction
+}
+
+// There's floor that way, with no wing and nobody in the way.
+pub spec fn can_step(lobby: Lobby, from: Cell, heading: Heading) -> Bool {
+  to = from.next(heading)
+  is_floor(lobby.doors, to)
+    and (every door in lobby.doors { not door.blocks(from, heading) })
+    and every load in lobby.loads { load.is_delivered or load.cell != to }
+}
+
+pub spec fn only_bellhop_moved(before: Lobby, after: Lobby) -> Bool {
+  after.doors == before.doors
+    and after.loads == before.loads
+    and after.elevators == before.elevators
+}
+
+pub spec fn is_step(before: Lobby, heading: Heading, after: Lobby) -> Bool {
+  can_step(before, before.bellhop, heading)
+    and after.bellhop == before.bellhop.next(heading)
+    and only_bellhop_moved(before, after)
+}
+
+pub spec fn faces_a_wing(lobby: Lobby, heading: Heading) -> Bool {
+  any door in lobby.doors { door.blocks(lobby.bellhop, heading) }
+}
+
+// The turn is of the door whose wing he leans on, and takes him the way that he leans.
+pub spec fn leans_on(lobby: Lobby, heading: Heading, turn: Turn) -> Bool {
+  0 <= turn.door < lobby.doors.size
+    and lobby.doors[turn.door].blocks(lobby.bellhop, heading)
+    and lobby.doors[turn.door].carry(lobby.bellhop, turn.spin) == lobby.bellhop.next(heading)
+}
+
+// All the rules for a push that doesn't jam.
+pub spec fn is_push(before: Lobby, heading: Heading, turns: [Turn], after: Lobby) -> Bool {
+  turns.size > 0
+    and leans_on(before, heading, turns[0])
+    and chain.is_run(before.doors, turns[0], turns)
+    and chain.is_in_order(before.doors, turns)
+    and have_turned(before.doors, after.doors, turns)
+    and have_ridden(before, after, turns)
+    and are_same_loads(before.loads, after.loads)
+    and after.elevators == before.elevators
+    and every load in after.loads { load.is_delivered == is_at_elevator(after.elevators, load) }
+}
+
+pub spec fn is_jammed(lobby: Lobby, heading: Heading, jam: Jam) -> Bool {
+  chain.is_jam(lobby.doors, jam) and chain.forks_once(jam) and leans_on(lobby, heading, jam.one[0])
+}
+
+// Whatever keeps those rules gives just what `Lobby.push` does.
+pub proof fn push_has_one_outcome(
+  before: Lobby,
+  heading: Heading,
+  turns: [Turn],
+  after: Lobby,
+  other_turns: [Turn],
+  other: Lobby,
+) {
+  require is_push(before, heading, turns, after) and is_push(before, heading, other_turns, other)
+  claim turns == other_turns and after == other
+
+  leans_on_one_door(before, heading, turns[0], other_turns[0])
+  chain.order_is_fixed(before.doors, turns[0], turns, other_turns)
+  prove every i in 0..before.doors.size { after.doors[i] == other.doors[i] }
+  prove every i in 0..before.loads.size { after.loads[i] == other.loads[i] }
+}
+
+pub proof fn leans_on_one_door(lobby: Lobby, heading: Heading, one: Turn, other: Turn) {
+  require leans_on(lobby, heading, one) and leans_on(lobby, heading, other)
+  claim one == other
 }
 
 pub spec fn have_turned(before: [Door], after: [Door], turns: [Turn]) -> Bool {
