@@ -10,8 +10,12 @@ pub data Position { lobby: Lobby, pushes: Int = 0 }
 pub type Outcome = walked | pushed(List<Turn>) | jammed(Jam) | bumped(Load) | stayed
 
 pub type Game { start: Position, pub readonly now: Position, history: undo.History<Position> }
+  claim @start.pushes == 0 and @history.max_steps > 0
 
 pub fn Game.new(lobby: Lobby) -> Game {
+  claim result.start == Position { lobby, pushes: 0 } and result.now == result.start
+  claim not result.can_undo() and not result.can_redo()
+
   Game { start: Position { lobby }, now: Position { lobby }, history: undo.History<Position>.new() }
 }
 
@@ -35,6 +39,15 @@ pub fn Game.go(edit self, heading: Heading) -> Outcome {
   claim @now.pushes == old @now.pushes + if result is :pushed(_) { 1 } else { 0 }
   claim result is :walked | :pushed(_) or identical(@now, old @now)
 
+  // Only a push is a step for Undo, which goes back to just before it.
+  claim if result is :pushed(_) {
+    is_one_step_on(old self, self)
+  } else {
+    identical(@history, old @history)
+  }
+
+  claim @start == old @start
+
   if @now.lobby.is_cleared() { return :stayed }
   if @now.lobby.walk(heading) { return :walked }
   before = copy @now
@@ -57,10 +70,57 @@ pub fn Game.can_undo(self) -> Bool { @history.can_undo() }
 pub fn Game.can_redo(self) -> Bool { @history.can_redo() }
 pub fn Game.can_restart(self) -> Bool { @now.pushes > 0 }
 
-pub fn Game.undo(edit self) { @history.undo(edit @now) }
-pub fn Game.redo(edit self) { @history.redo(edit @now) }
+pub fn Game.undo(edit self) {
+  claim @now == undone(old self).now
+  claim if old @can_undo() {
+    @can_redo() and redone(self) == old self
+  } else {
+    identical(self, old self)
+  }
+
+  claim @start == old @start
+
+  @history.undo(edit @now)
+}
+
+pub fn Game.redo(edit self) {
+  claim @now == redone(old self).now
+  claim if old @can_redo() {
+    @can_undo() and undone(self).now == old @now
+  } else {
+    identical(self, old self)
+  }
+
+  claim @start == old @start
+
+  @history.redo(edit @now)
+}
 
 // Starting over is a step like any other, so a slip of the finger can be undone.
 pub fn Game.restart(edit self) {
+  claim if old @now.pushes > 0 {
+    @now == @start and is_one_step_on(old self, self)
+  } else {
+    identical(self, old self)
+  }
+
+  claim @start == old @start
+
   if @can_restart() { @history.record(replace(edit @now, @start)) }
+}
+
+// Undo would go back to `before`, and there's nothing to redo.
+spec fn is_one_step_on(before: Game, after: Game) -> Bool {
+  after.can_undo() and undone(after).now == before.now and not after.can_redo()
+}
+
+// A claim can't make a call that edits, so it asks these what's one step back or forward.
+fn undone(take game: Game) -> Game {
+  game.history.undo(edit game.now)
+  game
+}
+
+fn redone(take game: Game) -> Game {
+  game.history.redo(edit game.now)
+  game
 }
