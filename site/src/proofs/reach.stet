@@ -1,0 +1,24 @@
+// The steps behind reach.stet's claims.
+part of reach
+
+// Every cell that's one step from this one has been found.
+spec fn has_neighbors(lobby: Lobby, found: Map<Cell, List<Heading>>, cell: Cell) -> Bool {
+  every heading: Heading {
+    if can_step(lobby, cell, heading) { found.has(cell.next(heading)) }
+  }
+}
+
+proof fn walks_stay_within(lobby: Lobby, found: Map<Cell, List<Heading>>, steps: [Heading]) {
+  require found.has(lobby.bellhop) and every cell, _ in found { has_neighbors(lobby, found, cell) }
+  claim if walk_end(lobby, steps) is some(end) { found.has(end) }
+
+  if steps.size > 0 { walks_stay_within(lobby, found, steps[..steps.size - 1]) }
+}
+
+proof fn walking_reaches(lobby: Lobby, steps: [Heading], cell: Cell) {
+  require walk_end(lobby, steps) == cell
+  claim can_reach(lobby, cell)
+
+  spec walk = Walk { steps }
+  prove walk_end(lobby, walk.steps) == cell
+}
