@@ -57,3 +57,9 @@ test "each way that a T can face has its own fingerprint" {
   prints = ["┴", "├", "┬", "┤"].map(door => fingerprint(lobby_of("@ .\n {door}")))
   expect Set.of(prints).size == 4
 }
+
+test "a search that has found its route gives it again" {
+  var search = Search(lobby_of("@ 1\n ┼\n. S"))
+  answer = search.advance(100)
+  expect answer is some(:route([_])) and search.advance(100) == answer
+}
