@@ -2,9 +2,26 @@
 import extra/undo
 import ./chain { Jam, Turn }
 import ./grid { Heading }
-import ./lobby { Load, Lobby, can_step, faces_a_wing, is_jammed, is_push, is_step }
+import ./lobby { Load, Lobby, can_step, faces_a_wing, is_jammed, is_push, is_step, pushes_to }
 
 pub data Position { lobby: Lobby, pushes: Int = 0 }
+
+// One step or one push takes a game from one position to the other.
+pub spec fn follows(before: Position, after: Position) -> Bool {
+  any heading: Heading {
+    (is_step(before.lobby, heading, after.lobby) and after.pushes == before.pushes)
+      or (pushes_to(before.lobby, heading, after.lobby) and after.pushes == before.pushes + 1)
+  }
+}
+
+// Unlike a List, this may be any length.
+pub spec data Play { positions: List<Position> }
+
+// A player could start on this lobby, and go through these positions.
+pub spec fn is_play(start: Lobby, positions: [Position]) -> Bool {
+  positions.first() == Position { lobby: start, pushes: 0 }
+    and every i in 1..positions.size { follows(positions[i - 1], positions[i]) }
+}
 
 // What came of trying to go one way.
 pub type Outcome = walked | pushed(List<Turn>) | jammed(Jam) | bumped(Load) | stayed
@@ -38,6 +55,9 @@ pub fn Game.go(edit self, heading: Heading) -> Outcome {
   // Walking is free, and so is a jam.
   claim @now.pushes == old @now.pushes + if result is :pushed(_) { 1 } else { 0 }
   claim result is :walked | :pushed(_) or identical(@now, old @now)
+
+  // So the search, which allows for every play, allows for whatever happens here.
+  claim if result is :walked | :pushed(_) { follows(old @now, @now) }
 
   // Only a push is a step for Undo, which goes back to just before it.
   claim if result is :pushed(_) {

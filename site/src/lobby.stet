@@ -213,6 +213,10 @@ pub spec fn is_push(before: Lobby, heading: Heading, turns: [Turn], after: Lobby
     and every load in after.loads { load.is_delivered == is_at_elevator(after.elevators, load) }
 }
 
+pub spec fn pushes_to(before: Lobby, heading: Heading, after: Lobby) -> Bool {
+  any turns: List<Turn> { is_push(before, heading, turns, after) }
+}
+
 pub spec fn is_jammed(lobby: Lobby, heading: Heading, jam: Jam) -> Bool {
   chain.is_jam(lobby.doors, jam) and chain.forks_once(jam) and leans_on(lobby, heading, jam.one[0])
 }

@@ -1,10 +1,14 @@
 // A breadth-first search for the fewest pushes that clear a lobby. It works a little at a time, so
 // that the page can go on drawing.
-import ./chain { Turn }
+import ./chain { Jam, Turn }
 import ./door { Door }
-import ./grid { Heading }
-import ./lobby { Lobby, is_push, only_bellhop_moved }
+import ./game { Play, Position, is_play }
+import ./grid { Cell, Heading }
+import ./lobby { Load, Lobby, is_jammed, is_push, is_step, only_bellhop_moved, pushes_to }
 import ./reach { Push, can_reach, walk_end }
+
+part proofs/twins
+part proofs/search
 
 pub type Answer = route(List<Push>) | hopeless
 
@@ -15,10 +19,6 @@ pub spec fn is_walk_and_push(before: Lobby, push: Push, after: Lobby) -> Bool {
       and only_bellhop_moved(before, there)
       and pushes_to(there, push.heading, after)
   }
-}
-
-pub spec fn pushes_to(before: Lobby, heading: Heading, after: Lobby) -> Bool {
-  any turns: List<Turn> { is_push(before, heading, turns, after) }
 }
 
 // The game allows each of these pushes in turn, and they leave the lobby `end`.
@@ -35,29 +35,69 @@ pub spec fn clears(start: Lobby, route: [Push]) -> Bool {
   any end: Lobby { leads_to(start, route, end) and end.is_cleared() }
 }
 
+// Nobody could clear the lobby in fewer pushes than this, however they played.
+pub spec fn needs_at_least(start: Lobby, pushes: Int) -> Bool {
+  every play: Play {
+    if is_play(start, play.positions) {
+      every now in play.positions { not now.lobby.is_cleared() or now.pushes >= pushes }
+    }
+  }
+}
+
+pub spec fn cannot_be_cleared(start: Lobby) -> Bool {
+  every play: Play {
+    if is_play(start, play.positions) {
+      every now in play.positions { not now.lobby.is_cleared() }
+    }
+  }
+}
+
+pub spec fn is_right(start: Lobby, answer: Answer) -> Bool {
+  match answer {
+    :route(route) => clears(start, route) and needs_at_least(start, route.size)
+    :hopeless => cannot_be_cleared(start)
+  }
+}
+
 // A lobby that the search has come to, and the way there.
 data Node { lobby: Lobby, route: List<Push> }
 
-pub type Search { pub readonly start: ProofOnly<Lobby>, waiting: Deque<Node>, seen: Set<Text> }
-  claim every node in @waiting { leads_to(@start, node.route, node.lobby) }
+pub type Search {
+  pub readonly start: ProofOnly<Lobby>,
+  // Every node that has been in the queue. The search is done with those that have left it.
+  found: ProofOnly<List<Node>>,
+  waiting: Deque<Node>,
+  seen: Set<Fingerprint>,
+}
+  claim @waiting.size <= @found.size and @waiting.items() == @found[@found.size - @waiting.size..]
+  claim are_reached(@start, @found)
+  claim are_breadth_first(@found, @found.size - @waiting.size)
+  claim are_expanded(@start, @found, @found.size - @waiting.size)
+  claim every key in @seen {
+    any node in @found { is_fingerprint(key, node.lobby) }
+  }
 
 pub fn Search.new(take lobby: Lobby) -> Search {
   claim result.start == lobby
 
+  first = Node { lobby, route: [] }
   Search {
-    start: proof_only(lobby),
-    seen: Set.of([fingerprint(lobby)]),
-    waiting: Deque.of([Node { lobby, route: [] }]),
+    start: proof_only(first.lobby),
+    found: proof_only([first]),
+    seen: Set.of([fingerprint(first.lobby)]),
+    waiting: Deque.of([first]),
   }
 }
 
 // Tries about this many more pushes. The result is none if that wasn't enough.
 pub fn Search.advance(edit self, pushes: Int) -> Answer? {
   claim @start == old @start
-  claim if result is some(:route(route)) { clears(@start, route) }
+  claim if result is some(answer) { is_right(@start, answer) }
 
   var tried = 0
   while tried < pushes {
+    proof nothing_nearer_is_missed(@start, @found, @found.size - @waiting.size)
+
     // A node stays in the queue until it's done with, so asking again gives the same answer.
     node = @waiting.first() else return :hopeless
     if node.lobby.is_cleared() { return :route(node.route) }
@@ -76,42 +116,77 @@ pub fn Search.advance(edit self, pushes: Int) -> Answer? {
 
 // Replaces the first node in the queue with those of its successors that are new.
 fn Search.move_on(edit self, take next: List<Successor>) {
-  proved require @waiting.first() is some(first)
-    and not first.lobby.is_cleared()
-    and every it in next { is_walk_and_push(first.lobby, it.push, it.lobby) }
+  proved require @waiting.size > 0 and not @waiting[0].lobby.is_cleared()
+  proved require are_successors(@waiting[0].lobby, next)
+    and every it in next { not it.lobby.is_cleared() }
   claim @start == old @start
 
-  node = @waiting.pop_front() else panic("there's a node to move on from")
-  for successor in take next {
-    invariant @start == old @start
-      and every other in @waiting { leads_to(@start, other.route, other.lobby) }
+  spec node = @waiting[0]
+  for at, successor in take next {
+    invariant @start == old @start and @waiting.size > 0 and @waiting[0] == node
+    invariant every i in 0..at { has_twin(@found, (old next)[i].lobby, node.route.size + 1) }
 
-    key = fingerprint(successor.lobby)
-    if @seen.has(key) { continue }
-    @seen.add(key)
-    proof one_push_further(@start, node, successor)
-    Successor { push, lobby } = take successor
-    @waiting.push_back(Node { lobby, route: node.route + [push] })
+    @note(successor)
   }
+
+  proof successors_are_enough(@found, node, old next)
+  _ = @waiting.pop_front()
 }
 
-proof fn one_push_further(start: Lobby, node: Node, next: Successor) {
-  require leads_to(start, node.route, node.lobby) and not node.lobby.is_cleared()
-  require is_walk_and_push(node.lobby, next.push, next.lobby)
-  claim leads_to(start, node.route + [next.push], next.lobby)
+// Queues a successor of the first node, unless one that looks the same has been found.
+fn Search.note(edit self, take next: Successor) {
+  proved require @waiting.size > 0 and not @waiting[0].lobby.is_cleared()
+  proved require is_walk_and_push(@waiting[0].lobby, next.push, next.lobby)
+    and not next.lobby.is_cleared()
+  claim @start == old @start and @waiting.size > 0 and @waiting[0] == old @waiting[0]
+  claim has_twin(@found, next.lobby, @waiting[0].route.size + 1)
+  claim keeps_twins(old @found, @found)
 
-  prove (node.route + [next.push])[..node.route.size] == node.route
+  proof one_push_further(@start, @waiting[0], next)
+  key = fingerprint(next.lobby)
+  if @seen.has(key) {
+    prove every node in @found {
+      if is_fingerprint(key, node.lobby) { are_twins(node.lobby, next.lobby) }
+    } by {
+      fingerprints_tell_apart(key, node.lobby, next.lobby)
+    }
+
+    return
+  }
+
+  @seen.add(key)
+  node = Node { route: @waiting[0].route + [next.push], lobby: take next.lobby }
+  proof finding_loses_nothing(@start, @found, @found.size - @waiting.size, node)
+  @found = proof_only(@found + [node])
+  @waiting.push_back(node)
 }
 
 // A push that doesn't jam, and the lobby that it leaves.
 data Successor { push: Push, lobby: Lobby }
 
 fn successors(lobby: Lobby) -> List<Successor> {
-  claim every next in result { is_walk_and_push(lobby, next.push, next.lobby) }
+  claim are_successors(lobby, result)
 
   var found = List<Successor>()
-  for from, walk in reach.walks(lobby) {
-    for heading in Heading.all {
+  walks = reach.walks(lobby)
+  for from, walk in walks {
+    invariant every next in found { is_walk_and_push(lobby, next.push, next.lobby) }
+    invariant every push: Push {
+      if can_reach(lobby, push.from) and not _rest.has(push.from) {
+        is_allowed_for(lobby, push, found)
+      }
+    }
+
+    spec before = found
+    for at, heading in Heading.all {
+      invariant every next in found { is_walk_and_push(lobby, next.push, next.lobby) }
+      invariant every push: Push {
+        if is_allowed_for(lobby, push, before)
+            or (push.from == from and Heading.all[..at].has(push.heading)) {
+          is_allowed_for(lobby, push, found)
+        }
+      }
+
       push = Push { from, heading }
       if after_push(lobby, walk, push) is some(after) {
         found.push(Successor { push, lobby: after })
@@ -126,8 +201,15 @@ fn successors(lobby: Lobby) -> List<Successor> {
 fn after_push(lobby: Lobby, walk: [Heading], push: Push) -> Lobby? {
   proved require walk_end(lobby, walk) == push.from and can_reach(lobby, push.from)
   claim if result is some(after) { is_walk_and_push(lobby, push, after) }
+  claim every other: Lobby {
+    if could_follow(lobby, push, other) { result is some(after) and are_twins(after, other) }
+  }
 
-  if lobby.turn_by(push.from, push.heading) is none { return none }
+  if lobby.turn_by(push.from, push.heading) is none {
+    proof no_wing_no_push(lobby, push)
+    return none
+  }
+
   var next = lobby
   for at, step in walk {
     invariant only_bellhop_moved(lobby, next)
@@ -138,14 +220,21 @@ fn after_push(lobby: Lobby, walk: [Heading], push: Push) -> Lobby? {
   }
 
   spec there = next
-  :turns(turns) = try next.push(push.heading) else return none
-  prove is_push(there, push.heading, turns, next)
-  prove pushes_to(there, push.heading, next)
-  next
+  match try next.push(push.heading) {
+    :jam(jam) => {
+      proof a_jam_stops_twins(lobby, push, there, jam)
+      none
+    }
+    :turns(turns) => {
+      proof a_push_keeps_twins(lobby, push, there, turns, next)
+      prove pushes_to(there, push.heading, next)
+      next
+    }
+  }
 }
 
 pub fn solve(lobby: Lobby) -> Answer {
-  claim if result is :route(route) { clears(lobby, route) }
+  claim is_right(lobby, result)
 
   var search = Search(lobby)
   loop {
@@ -153,15 +242,21 @@ pub fn solve(lobby: Lobby) -> Answer {
   }
 }
 
-// Two positions that look alike have the same fingerprint.
-fn fingerprint(lobby: Lobby) -> Text {
-  var key = "{lobby.bellhop.x},{lobby.bellhop.y};"
-  for load in lobby.loads {
-    key.add(if load.is_delivered { ";" } else { "{load.cell.x},{load.cell.y};" })
-  }
+// All that can differ between two positions on one floor, as far as a player could tell.
+data Fingerprint { bellhop: Cell, loads: List<Cell?>, poses: List<Int> }
 
-  for door in lobby.doors { key.add("{pose(door)}") }
-  key
+fn fingerprint(lobby: Lobby) -> Fingerprint {
+  claim is_fingerprint(result, lobby)
+
+  Fingerprint {
+    bellhop: lobby.bellhop,
+    loads: lobby.loads.map(place),
+    poses: lobby.doors.map(pose),
+  }
+}
+
+fn place(load: Load) -> Cell? {
+  if load.is_delivered { none } else { load.cell }
 }
 
 // A bar looks the same after a half turn, and a cross after any turn.

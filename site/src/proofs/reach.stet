@@ -15,10 +15,22 @@ proof fn walks_stay_within(lobby: Lobby, found: Map<Cell, List<Heading>>, steps:
   if steps.size > 0 { walks_stay_within(lobby, found, steps[..steps.size - 1]) }
 }
 
-proof fn walking_reaches(lobby: Lobby, steps: [Heading], cell: Cell) {
+pub proof fn walking_reaches(lobby: Lobby, steps: [Heading], cell: Cell) {
   require walk_end(lobby, steps) == cell
   claim can_reach(lobby, cell)
 
   spec walk = Walk { steps }
   prove walk_end(lobby, walk.steps) == cell
+}
+
+pub proof fn a_step_reaches(lobby: Lobby, from: Cell, heading: Heading) {
+  require can_reach(lobby, from) and can_step(lobby, from, heading)
+  claim can_reach(lobby, from.next(heading))
+
+  prove every walk: Walk {
+    if walk_end(lobby, walk.steps) == from { can_reach(lobby, from.next(heading)) }
+  } by {
+    prove (walk.steps + [heading])[..walk.steps.size] == walk.steps
+    walking_reaches(lobby, walk.steps + [heading], from.next(heading))
+  }
 }

@@ -1,0 +1,196 @@
+// Lobbies that look the same play the same, which is why the search needs only one of them.
+part of solver
+
+// They have the same things, though maybe in other places.
+spec fn are_one_floor(one: Lobby, other: Lobby) -> Bool {
+  one.elevators == other.elevators
+    and one.doors.size == other.doors.size
+    and one.loads.size == other.loads.size
+    and (every i in 0..one.doors.size {
+      one.doors[i].pivot == other.doors[i].pivot and one.doors[i].wings == other.doors[i].wings
+    })
+    and every i in 0..one.loads.size { one.loads[i].party == other.loads[i].party }
+}
+
+spec fn is_same_shape(one: Door, other: Door) -> Bool {
+  one.pivot == other.pivot and every wing: Heading { one.has_wing(wing) == other.has_wing(wing) }
+}
+
+spec fn have_same_shapes(one: [Door], other: [Door]) -> Bool {
+  one.size == other.size and every i in 0..one.size { is_same_shape(one[i], other[i]) }
+}
+
+// They look the same, apart from where the bellhop is.
+spec fn look_alike(one: Lobby, other: Lobby) -> Bool {
+  are_one_floor(one, other)
+    and have_same_shapes(one.doors, other.doors)
+    and every i in 0..one.loads.size { place(one.loads[i]) == place(other.loads[i]) }
+}
+
+spec fn are_twins(one: Lobby, other: Lobby) -> Bool {
+  one.bellhop == other.bellhop and look_alike(one, other)
+}
+
+proof fn twins_of_twins(one: Lobby, middle: Lobby, other: Lobby) {
+  require are_twins(one, middle) and are_twins(middle, other)
+  claim are_twins(one, other)
+}
+
+spec fn is_fingerprint(key: Fingerprint, lobby: Lobby) -> Bool {
+  key.bellhop == lobby.bellhop
+    and key.loads.size == lobby.loads.size
+    and key.poses.size == lobby.doors.size
+    and (every i in 0..lobby.loads.size { key.loads[i] == place(lobby.loads[i]) })
+    and every i in 0..lobby.doors.size { key.poses[i] == pose(lobby.doors[i]) }
+}
+
+proof fn fingerprints_tell_apart(key: Fingerprint, one: Lobby, other: Lobby) {
+  require are_one_floor(one, other) and is_fingerprint(key, one) and is_fingerprint(key, other)
+  claim are_twins(one, other)
+}
+
+// In some lobby that looks like this one, the push would leave `after`.
+spec fn could_follow(lobby: Lobby, push: Push, after: Lobby) -> Bool {
+  opaque
+  any twin: Lobby {
+    look_alike(lobby, twin) and twin.bellhop == push.from and pushes_to(twin, push.heading, after)
+  }
+}
+
+proof fn shapes_strike_alike(
+  one: Door,
+  other: Door,
+  struck: Door,
+  other_struck: Door,
+  spin: grid.Spin,
+) {
+  require is_same_shape(one, other) and is_same_shape(struck, other_struck)
+  claim one.strikes(spin, struck) == other.strikes(spin, other_struck)
+}
+
+proof fn shapes_react_alike(one: [Door], other: [Door], push: Turn, turns: [Turn]) {
+  require have_same_shapes(one, other)
+    and chain.is_run(other, push, turns)
+    and chain.is_in_order(other, turns)
+  claim chain.is_run(one, push, turns) and chain.is_in_order(one, turns)
+
+  prove every turn: Turn {
+    every door in 0..one.size {
+      chain.strikes_door(one, turn, door) == chain.strikes_door(other, turn, door)
+    }
+  } by {
+    if 0 <= turn.door < one.size {
+      shapes_strike_alike(one[turn.door], other[turn.door], one[door], other[door], turn.spin)
+    }
+  }
+}
+
+proof fn twins_react_alike(one: Lobby, twin: Lobby, heading: Heading, turns: [Turn], after: Lobby) {
+  require are_twins(one, twin) and is_push(twin, heading, turns, after)
+  claim lobby.leans_on(one, heading, turns[0])
+    and chain.is_run(one.doors, turns[0], turns)
+    and chain.is_in_order(one.doors, turns)
+
+  shapes_react_alike(one.doors, twin.doors, turns[0], turns)
+}
+
+proof fn shapes_carry_alike(one: [Door], other: [Door], turns: [Turn], from: Cell) {
+  require have_same_shapes(one, other)
+  claim lobby.ride(one, turns, from) == lobby.ride(other, turns, from)
+
+  if turns.size > 0 {
+    shapes_carry_alike(one, other, turns[..turns.size - 1], from)
+  }
+}
+
+proof fn shapes_turn_alike(one: Door, other: Door, spin: grid.Spin) {
+  require is_same_shape(one, other)
+  claim is_same_shape(one.turned(spin), other.turned(spin))
+}
+
+proof fn a_push_keeps_the_floor(before: Lobby, heading: Heading, turns: [Turn], after: Lobby) {
+  require is_push(before, heading, turns, after)
+  claim are_one_floor(before, after)
+}
+
+proof fn twins_end_alike(
+  one: Lobby,
+  twin: Lobby,
+  heading: Heading,
+  turns: [Turn],
+  after: Lobby,
+  twin_after: Lobby,
+) {
+  require are_twins(one, twin)
+    and is_push(one, heading, turns, after)
+    and is_push(twin, heading, turns, twin_after)
+  claim are_twins(after, twin_after)
+
+  a_push_keeps_the_floor(one, heading, turns, after)
+  a_push_keeps_the_floor(twin, heading, turns, twin_after)
+  shapes_carry_alike(one.doors, twin.doors, turns, one.bellhop)
+  prove every i in 0..one.loads.size { place(after.loads[i]) == place(twin_after.loads[i]) } by {
+    shapes_carry_alike(one.doors, twin.doors, turns, one.loads[i].cell)
+  }
+
+  prove every i in 0..one.doors.size { is_same_shape(after.doors[i], twin_after.doors[i]) } by {
+    shapes_turn_alike(one.doors[i], twin.doors[i], :clockwise)
+    shapes_turn_alike(one.doors[i], twin.doors[i], :counterclockwise)
+  }
+}
+
+proof fn no_wing_no_push(start: Lobby, push: Push) {
+  require not reach.has_a_wing(start, push)
+  claim every after: Lobby { not could_follow(start, push, after) }
+}
+
+proof fn a_jam_stops_twins(start: Lobby, push: Push, there: Lobby, jam: Jam) {
+  require only_bellhop_moved(start, there)
+    and there.bellhop == push.from
+    and is_jammed(there, push.heading, jam)
+  claim every after: Lobby { not could_follow(start, push, after) }
+
+  prove every twin: Lobby {
+    every turns: List<Turn> {
+      every after: Lobby {
+        not (look_alike(start, twin)
+          and twin.bellhop == push.from
+          and is_push(twin, push.heading, turns, after))
+      }
+    }
+  } by {
+    if look_alike(start, twin)
+        and twin.bellhop == push.from
+        and is_push(twin, push.heading, turns, after) {
+      twins_react_alike(there, twin, push.heading, turns, after)
+      lobby.leans_on_one_door(there, push.heading, turns[0], jam.one[0])
+      chain.jams_are_unavoidable(there.doors, turns[0], turns, jam)
+    }
+  }
+}
+
+proof fn a_push_keeps_twins(start: Lobby, push: Push, there: Lobby, turns: [Turn], end: Lobby) {
+  require only_bellhop_moved(start, there)
+    and there.bellhop == push.from
+    and is_push(there, push.heading, turns, end)
+  claim every after: Lobby {
+    if could_follow(start, push, after) { are_twins(end, after) }
+  }
+
+  prove every twin: Lobby {
+    every twin_turns: List<Turn> {
+      every after: Lobby {
+        if look_alike(start, twin)
+            and twin.bellhop == push.from
+            and is_push(twin, push.heading, twin_turns, after) {
+          are_twins(end, after)
+        }
+      }
+    }
+  } by {
+    twins_react_alike(there, twin, push.heading, twin_turns, after)
+    lobby.leans_on_one_door(there, push.heading, turns[0], twin_turns[0])
+    chain.order_is_fixed(there.doors, turns[0], turns, twin_turns)
+    twins_end_alike(there, twin, push.heading, turns, end, after)
+  }
+}
