@@ -111,6 +111,8 @@ spec fn leads_to_each(doors: [Door], push: Turn, chains: [List<Turn>], turns: [T
 
 pub fn react(doors: [Door], push: Turn) -> Reaction {
   require 0 <= push.door < doors.size
+  claim never panics
+  claim terminates
   claim if result is :turns(turns) { is_run(doors, push, turns) }
   claim if result is :turns(turns) { is_in_order(doors, turns) }
   claim if result is :jam(jam) { is_jam(doors, jam) and jam.one[0] == push }
@@ -125,6 +127,10 @@ pub fn react(doors: [Door], push: Turn) -> Reaction {
     invariant every i in 0..done { is_passed_on(doors, turns[i], turns) }
     invariant is_in_order(doors, turns) and are_struck_before(doors, turns, done, 0)
 
+    // No door is listed twice, so the list can't outgrow them, and the loop ends.
+    invariant done <= turns.size <= doors.size and turns_each_once(doors, turns)
+    decreases doors.size - done
+
     driver = turns[done]
     for door in 0..doors.size {
       invariant leads_to_each(doors, push, chains, turns) and make_a_tree(chains, turns)
@@ -138,6 +144,7 @@ pub fn react(doors: [Door], push: Turn) -> Reaction {
       }
 
       invariant is_in_order(doors, turns) and are_struck_before(doors, turns, done, door)
+      invariant done < turns.size <= doors.size and turns_each_once(doors, turns)
 
       if not doors[driver.door].strikes(driver.spin, doors[door]) { continue }
       driven = Turn { door, spin: driver.spin.reversed() }
@@ -150,6 +157,7 @@ pub fn react(doors: [Door], push: Turn) -> Reaction {
         proof branching_keeps_the_tree(chains, turns, done, driven)
         turns.push(driven)
         chains.push(chain)
+        proof pigeonhole_in_range(turns, turn => turn.door, 0, doors.size)
       }
     }
 

@@ -121,6 +121,11 @@ pub fn Door.strike_point(self, spin: Spin, other: Door) -> Corner? {
 }
 
 pub fn Door.strikes(self, spin: Spin, other: Door) -> Bool {
+  // Once it has turned, one of its tips is where the other has one.
+  claim result
+    == (@pivot != other.pivot
+      and any tip: Corner { @turned(spin).has_tip_on(tip) and other.has_tip_on(tip) })
+
   @strike_point(spin, other) is not none
 }
 

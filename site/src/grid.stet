@@ -39,7 +39,16 @@ pub fn Heading.reversed(self) -> Heading {
   @turned(:clockwise).turned(:clockwise)
 }
 
-pub fn Cell.next(self, heading: Heading) -> Cell { Cell { x: @x + heading.dx, y: @y + heading.dy } }
+pub fn Cell.next(self, heading: Heading) -> Cell {
+  claim (result.x - @x, result.y - @y) == match heading {
+    :north => (0, -1)
+    :east => (1, 0)
+    :south => (0, 1)
+    :west => (-1, 0)
+  }
+
+  Cell { x: @x + heading.dx, y: @y + heading.dy }
+}
 
 pub fn Corner.next(self, heading: Heading) -> Corner {
   Corner { x: @x + heading.dx, y: @y + heading.dy }

@@ -45,7 +45,7 @@ pub fn Ledger.stars_on(self, floor: floors.Floor) -> Int {
 }
 
 pub fn Ledger.total_stars(self) -> Int {
-  claim 0 <= result <= all_stars
+  claim result == floors.all.sum(floor => @stars_on(floor)) and 0 <= result <= all_stars
 
   floors.all.sum(floor => @stars_on(floor))
 }

@@ -39,9 +39,16 @@ pub fn nobody_shares(loads: [Load], bellhop: Cell) -> Bool {
 }
 
 // There's no floor but what the doors sweep.
-pub fn is_floor(doors: [Door], cell: Cell) -> Bool { doors.any(door => door.covers(cell)) }
+pub fn is_floor(doors: [Door], cell: Cell) -> Bool {
+  claim result == any door in doors { door.covers(cell) }
+
+  doors.any(door => door.covers(cell))
+}
 
 pub fn is_at_elevator(elevators: [Elevator], load: Load) -> Bool {
+  claim result
+    == any elevator in elevators { elevator.cell == load.cell and elevator.party == load.party }
+
   elevators.has(Elevator { party: load.party, cell: load.cell })
 }
 
@@ -60,9 +67,27 @@ pub fn Lobby.of(
   Lobby { doors, elevators, loads, bellhop }
 }
 
-pub fn Lobby.is_cleared(self) -> Bool { @loads.all(load => load.is_delivered) }
+pub fn Lobby.is_cleared(self) -> Bool {
+  claim result == (@loads.count(load => not load.is_delivered) == 0)
+
+  @loads.all(load => load.is_delivered)
+}
+
+// The harm that `nobody_shares` is there to prevent, said without it.
+pub proof fn a_cell_holds_one_at_most(lobby: Lobby, one: Int, other: Int) {
+  require 0 <= one < lobby.loads.size and not lobby.loads[one].is_delivered
+  claim lobby.loads[one].cell != lobby.bellhop
+  claim if lobby.loads.get(other) is some(load) and other != one and not load.is_delivered {
+    load.cell != lobby.loads[one].cell
+  }
+}
 
 pub fn Lobby.load_on(self, cell: Cell) -> Load? {
+  claim (result is none) == every load in @loads { load.is_delivered or load.cell != cell }
+  claim if result is some(load) {
+    @loads.has(load) and load.cell == cell and not load.is_delivered
+  }
+
   @loads.first_where(load => not load.is_delivered and load.cell == cell)
 }
 
@@ -88,6 +113,8 @@ pub fn Lobby.turn_by(self, from: Cell, heading: Heading) -> Turn? {
 }
 
 pub fn Lobby.walk(edit self, heading: Heading) -> Bool {
+  claim never panics
+  claim terminates
   claim result == can_step(old self, old @bellhop, heading)
   claim if result { is_step(old self, heading, self) } else { identical(self, old self) }
 
@@ -129,6 +156,8 @@ pub fn Lobby.deliver(edit self) {
 
 // The bellhop leans on the wing that's on this side of him. The result is none if there isn't one.
 pub fn Lobby.push(edit self, heading: Heading) -> Reaction? {
+  claim never panics
+  claim terminates
   claim result
     == (old self).turn_by(old @bellhop, heading).map(turn => chain.react(old @doors, turn))
 
