@@ -9,6 +9,8 @@ pub const max_pushes = 160_000
 
 // This is none if the search was given up.
 pub fn think(take lobby: Lobby) -> Answer? {
+  claim if result is some(answer) { solver.is_right(old lobby, answer) }
+
   var search = Search(lobby)
   for _ in 0..max_pushes by pushes_a_frame {
     if search.advance(pushes_a_frame) is some(answer) { return answer }

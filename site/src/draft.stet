@@ -5,6 +5,7 @@ import ./blueprint { Blueprint, Lack, Spot }
 import ./concierge
 import ./floors { Floor }
 import ./plan { Mark }
+import ./solver
 
 // Three doors and one guest, so that there's something to change.
 const first_draft = "hddffbjfceeaegikeo"
@@ -39,6 +40,14 @@ pub type Verdict = pending | lacks(Lack) | hopeless | too_hard | sound(Floor)
 
 // A floor can only be played once it has been solved, since that's where its par comes from.
 pub fn inspect(take design: Blueprint, story: Str) -> Verdict {
+  claim if result is :sound(floor) {
+    floor.plan == (old design).plan() and solver.is_par(floor.lobby(), floor.par)
+  }
+
+  claim if result == :hopeless {
+    plan.read((old design).plan()) is some(start) and solver.cannot_be_cleared(start)
+  }
+
   if design.lack() is some(lack) { return :lacks(lack) }
   lobby = plan.read(design.plan()) else panic("a blueprint that lacks nothing can be read")
   match await concierge.think(lobby) {

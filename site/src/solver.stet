@@ -59,6 +59,12 @@ pub spec fn is_right(start: Lobby, answer: Answer) -> Bool {
   }
 }
 
+// It can be done in this many pushes, and it can't be done in fewer.
+pub spec fn is_par(start: Lobby, par: Int) -> Bool {
+  needs_at_least(start, par)
+    and any route: List<Push> { route.size == par and clears(start, route) }
+}
+
 // A lobby that the search has come to, and the way there.
 data Node { lobby: Lobby, route: List<Push> }
 
