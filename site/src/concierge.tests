@@ -1,6 +1,6 @@
 import test_tabs { becomes_true, css, wait }
 import ./floors
-import ./steps { open_floor, press_all, report, score }
+import ./steps { click_push, open_floor, open_hotel, press_all, report, score }
 
 with test_tabs
 
@@ -56,4 +56,36 @@ test "a jam's report goes with its marks, and the hint's words come back" {
   expect report(tab).starts_with("Jammed!")
   press_all(tab, "left")
   expect report(tab).starts_with("Push A counterclockwise") and tab.count(css(".loop")) == 0
+}
+
+// This design's par is 2, but one wrong push leaves more positions than the concierge will look at.
+const trap = "/#plan=bbbdddldgbfbffcjfdbjcfjdecikckaeakeqggoaipakj"
+
+test "a concierge who gives up says so, marks no arrow, and can help again after Undo" {
+  set_time_limit(120s)
+  tab = open_hotel(address: trap)
+  wait(1s)
+  click_push(tab, "G counterclockwise from column 1, row 5")
+  tab.click("Hint")
+  wait(1s)
+  expect report(tab) == "The concierge is thinking…"
+  wait(10s)
+  expect report(tab) == "The concierge can't see a way from here. Try undoing a few pushes."
+  expect tab.count(css(".hinted")) == 0 and score(tab)[..2] == ["1", "2"]
+  press_all(tab, "z h")
+  expect report(tab).ends_with("You can finish in 2 pushes.") and tab.count(css(".hinted")) == 1
+}
+
+test "a push or Undo during a long search drops it, so no word comes about a lobby that's gone" {
+  set_time_limit(120s)
+  tab = open_hotel(address: trap)
+  wait(1s)
+  click_push(tab, "G counterclockwise from column 1, row 5")
+  tab.click("Hint")
+  wait(500ms)
+  expect report(tab) == "The concierge is thinking…"
+  (key, said) = each(("z", ""), ("right", "Door G turned alone."))
+  tab.press(key)
+  wait(10s)
+  expect report(tab) == said and tab.count(css(".hinted")) == 0
 }

@@ -1,4 +1,5 @@
 import test_tabs { BrowserTab, css, wait }
+import ./helpers { endless_design }
 import ./steps { angle_of, open_hotel, place_of, press_all, report, score }
 
 with test_tabs
@@ -80,4 +81,32 @@ test "a draft lasts through a reload, and Undo can't erase another tab's work" {
   tab.reload()
   tab.click("Floor 13, build your own")
   expect place_of(tab, "Madame Jade") == (50.0, 150.0)
+}
+
+test "a design that the concierge gives up on can't be played or shared, until it's made simpler" {
+  set_time_limit(120s)
+  tab = open_hotel()
+  tab.store(:local, "draft", "\"{endless_design}\"")
+  tab.click("Floor 13, build your own")
+  wait(1s)
+  expect report(tab) == "The concierge is trying it out…"
+  expect tab.is_disabled("Play") and tab.is_disabled("Copy link")
+  wait(10s)
+  expect report(tab) == "The concierge couldn't find a way to clear this. Try something simpler."
+  expect tab.is_disabled("Play") and tab.is_disabled("Copy link")
+  draw_front_door(tab)
+  expect report(tab) == "This can be cleared, and its par is 1."
+  expect tab.is_enabled("Play") and tab.is_enabled("Copy link")
+}
+
+test "a verdict that's still being worked out is dropped when the design changes" {
+  set_time_limit(120s)
+  tab = open_hotel()
+  tab.store(:local, "draft", "\"{endless_design}\"")
+  tab.click("Floor 13, build your own")
+  wait(500ms)
+  expect report(tab) == "The concierge is trying it out…"
+  tab.click("Clear")
+  wait(10s)
+  expect report(tab) == "Start with a door. The floor comes with it."
 }

@@ -2,3 +2,6 @@ import ./lobby { Lobby }
 import ./plan
 
 pub fn lobby_of(drawing: Str) -> Lobby { plan.read(drawing) else panic("that isn't a lobby") }
+
+// A design that has more positions than the concierge will look at.
+pub const endless_design = "bbbddbldgbfbffcjfdbjcfjccalacoaemgepagqkgaginakj"

@@ -1,4 +1,5 @@
-import test_tabs { css, open_tab, wait }
+import test_tabs { becomes_true, css, open_tab, wait }
+import ./helpers { endless_design }
 import ./steps { open_hotel, place_of, press_all, score }
 
 with test_tabs
@@ -45,4 +46,16 @@ test "leaving the waiting room is final" {
   tab.click("Floor 2, The Vestibule")
   wait(10s)
   expect tab.texts(css("h2")) == ["The Vestibule"]
+}
+
+test "a link that the concierge gives up on stays shut, and the hotel opens as usual" {
+  set_time_limit(120s)
+  tab = open_hotel(address: "/#plan={endless_design}")
+  wait(1s)
+  expect tab.count(css(".waiting")) == 1
+  expect becomes_true(10s, () => tab.count(css(".waiting")) == 0)
+  expect tab.is_visible("The concierge couldn't clear the floor in that link, so it stays shut.")
+  expect tab.texts(css("h2")) == ["The Front Door"] and tab.address() == "/"
+  press_all(tab, "right")
+  expect score(tab)[0] == "1"
 }
