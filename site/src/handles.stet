@@ -4,7 +4,8 @@ import ./lobby { Lobby }
 import ./reach { Push }
 import ./words
 
-// They're muted while there are marks to read.
+// They're muted while there are marks to read. Their keys are prevented, or else the one that
+// clears a floor with reduced motion would go on to press the ending's button.
 pub view Handles(
   lobby: Lobby,
   hint: Push?,
@@ -32,7 +33,7 @@ pub view Handles(
       on.pointerleave={on.leave(push)}
       on.focus={on.aim(push)}
       on.blur={on.leave(push)}
-      on.keydown.enter={on.push(push)}
+      on.keydown.enter.prevent={on.push(push)}
       on.keydown.space.prevent={on.push(push)}
     >
       // The target reaches over the wing, unless that can be pushed from its other side too.
