@@ -46,5 +46,12 @@ test "whatever is drawn comes back from its code, and can be played if it lacks 
   if blueprint.lack() is none {
     lobby = plan.read(blueprint.plan()) else panic("it should be playable")
     expect lobby.doors == blueprint.doors() and not lobby.is_cleared()
+    expect lobby.elevators == blueprint.elevators()
+    expect blueprint.marks.get(at(2 * lobby.bellhop.x, 2 * lobby.bellhop.y)) == :bellhop
+    expect lobby.loads.size == blueprint.marks.count((_, mark) => mark is :load(_, _))
+    for load in lobby.loads {
+      expect blueprint.marks.get(at(2 * load.cell.x, 2 * load.cell.y))
+        == :load(load.kind, load.party)
+    }
   }
 }

@@ -89,3 +89,12 @@ test "a push or Undo during a long search drops it, so no word comes about a lob
   wait(10s)
   expect report(tab) == said and tab.count(css(".hinted")) == 0
 }
+
+test "a hint goes with Undo, Redo and Restart, since it was about another position" {
+  (keys, last_key) = each(("up h", "z"), ("up z h", "y"), ("up h", "r"))
+  tab = open_floor(5)
+  press_all(tab, keys)
+  expect tab.count(css(".hinted")) == 1
+  press_all(tab, last_key)
+  expect tab.count(css(".hinted")) == 0 and report(tab) == ""
+}

@@ -59,3 +59,18 @@ test "a link that the concierge gives up on stays shut, and the hotel opens as u
   press_all(tab, "right")
   expect score(tab)[0] == "1"
 }
+
+test "going back from the waiting room finds the game as it was, and no refusal comes later" {
+  set_time_limit(120s)
+  tab = open_hotel()
+  press_all(tab, "right")
+  tab.visit("/#plan={endless_design}")
+  wait(500ms)
+  expect tab.count(css(".waiting")) == 1
+  tab.back()
+  always(
+    () => tab.count(css(".waiting")) == 0 and not tab.has_text(css("body"), "stays shut"),
+    () => wait(10s),
+  )
+  expect tab.texts(css("h2")) == ["The Front Door"] and score(tab)[0] == "1"
+}

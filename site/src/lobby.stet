@@ -59,6 +59,11 @@ pub fn Lobby.of(
   take loads: List<Load>,
   bellhop: Cell,
 ) -> Lobby? {
+  claim if result is some(lobby) {
+    (lobby.doors, lobby.elevators, lobby.loads, lobby.bellhop)
+      == (old doors, old elevators, old loads, bellhop)
+  }
+
   if not (stand_apart(doors) and nobody_shares(loads, bellhop) and is_floor(doors, bellhop)) {
     return none
   }

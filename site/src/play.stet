@@ -37,6 +37,12 @@ pub live lobby = @game.now.lobby
 // The doors are still, though the bellhop may be walking.
 pub live is_calm = @reel.is_only_walking()
 
+// The proofs stop at these vars, so each page test checks after every event that they're in step.
+tested claim if @jam is some(jam) { chain.react(@lobby.doors, jam.one[0]) == :jam(jam) }
+tested claim if @hint is some(push) { reach.pushes(@lobby).has(push) }
+tested claim if @lobby.is_cleared() { @game.now.pushes >= @floor.par }
+tested claim @lobby.elevators == @floor.lobby().elevators
+
 task animate {
   run while not @reel.is_idle()
 
