@@ -262,7 +262,6 @@ pub proof fn blames_no_door_twice(doors: [Door], jam: Jam) {
   }
 
   if jam.from_fork() returns trimmed {
-    trimming_keeps_the_jam(doors, jam)
     trimming_parts_the_chains(doors, jam)
     parted_chains_make_a_ring(doors, trimmed)
   }

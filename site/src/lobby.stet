@@ -270,7 +270,6 @@ pub proof fn push_has_one_outcome(
   leans_on_one_door(before, heading, turns[0], other_turns[0])
   chain.order_is_fixed(before.doors, turns[0], turns, other_turns)
   prove every i in 0..before.doors.size { after.doors[i] == other.doors[i] }
-  prove every i in 0..before.loads.size { after.loads[i] == other.loads[i] }
 }
 
 pub proof fn leans_on_one_door(lobby: Lobby, heading: Heading, one: Turn, other: Turn) {

@@ -52,6 +52,7 @@ pub spec fn cannot_be_cleared(start: Lobby) -> Bool {
   }
 }
 
+// What the page tells the player, on the search's word.
 pub spec fn is_right(start: Lobby, answer: Answer) -> Bool {
   match answer {
     :route(route) => clears(start, route) and needs_at_least(start, route.size)
@@ -130,6 +131,8 @@ fn Search.move_on(edit self, take next: List<Successor>) {
   spec node = @waiting[0]
   for at, successor in take next {
     invariant @start == old @start and @waiting.size > 0 and @waiting[0] == node
+
+    // Each successor so far is in the queue, or looks like a node that has been.
     invariant every i in 0..at { has_twin(@found, (old next)[i].lobby, node.route.size + 1) }
 
     @note(successor)
@@ -185,7 +188,6 @@ fn successors(lobby: Lobby) -> List<Successor> {
 
     spec before = found
     for at, heading in Heading.all {
-      invariant every next in found { is_walk_and_push(lobby, next.push, next.lobby) }
       invariant every push: Push {
         if is_allowed_for(lobby, push, before)
             or (push.from == from and Heading.all[..at].has(push.heading)) {

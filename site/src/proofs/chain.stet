@@ -23,13 +23,6 @@ proof fn appending_keeps_the_order(doors: [Door], turns: [Turn], driver: Int, dr
   prove every i in 0..turns.size { longer[i] == turns[i] }
   prove every i in 0..driver { not strikes_door(doors, turns[i], driven.door) }
   prove every i in 1..turns.size { is_struck_sooner(doors, longer, turns[i].door, driven.door) }
-  prove every later in 1..turns.size {
-    every sooner in 1..later {
-      is_struck_sooner(doors, longer, turns[sooner].door, turns[later].door)
-    }
-  } by {
-    prove is_struck_sooner(doors, turns, turns[sooner].door, turns[later].door)
-  }
 }
 
 proof fn runs_start_alike(doors: [Door], push: Turn, one: [Turn], other: [Turn], count: Int) {
@@ -43,17 +36,11 @@ proof fn runs_start_alike(doors: [Door], push: Turn, one: [Turn], other: [Turn],
     runs_start_alike(doors, push, one, other, at)
     next_turn_is_ahead(doors, push, one, other, at)
     next_turn_is_ahead(doors, push, other, one, at)
+
+    // If they differed here, each of the two doors would have been struck before the other.
     if one[at] != other[at] {
       prove is_struck_sooner(doors, one, one[at].door, other[at].door)
       prove is_struck_sooner(doors, other, other[at].door, one[at].door)
-      prove any j in 0..at {
-        strikes_door(doors, one[j], one[at].door) and strikes_door(doors, other[j], one[at].door)
-      }
-
-      prove any j in 0..at {
-        strikes_door(doors, one[j], other[at].door)
-          and strikes_door(doors, other[j], other[at].door)
-      }
     }
   }
 }
@@ -66,13 +53,7 @@ proof fn next_turn_is_ahead(doors: [Door], push: Turn, one: [Turn], other: [Turn
 
   prove every j in 0..at {
     if drives(doors, one[j], one[at]) { other.has(one[at]) }
-  } by {
-    prove is_passed_on(doors, other[j], other)
-    prove one[at] == Turn { door: one[at].door, spin: other[j].spin.reversed() }
   }
-
-  prove other.has(one[at])
-  prove every i in 0..at { other[i] != one[at] }
 }
 
 // The chains branch from one another, and use only these turns.
@@ -88,17 +69,10 @@ proof fn branching_keeps_the_tree(chains: [List<Turn>], turns: [Turn], from: Int
   require every turn in turns { turn.door != driven.door }
   claim make_a_tree(chains + [chains[from] + [driven]], turns + [driven])
 
-  spec branch = chains[from] + [driven]
+  // The new branch can't rejoin any chain, since its last door is on none of them.
   prove every chain in chains {
     every turn in chain { turn.door != driven.door }
   }
-
-  prove every chain in chains { never_rejoin(chain, branch) and never_rejoin(branch, chain) } by {
-    prove never_rejoin(chain, chains[from]) and never_rejoin(chains[from], chain)
-  }
-
-  prove never_rejoin(chains[from], chains[from])
-  prove never_rejoin(branch, branch)
 }
 
 // The chains have only their first door in common, apart from the torn one.
@@ -120,6 +94,4 @@ proof fn trimming_parts_the_chains(doors: [Door], jam: Jam) {
 proof fn parted_chains_make_a_ring(doors: [Door], jam: Jam) {
   require is_jam(doors, jam) and part_at_once(jam)
   claim if jam.ring() returns ring { ring.size >= 3 and turns_each_once(doors, ring) }
-
-  blames_an_odd_loop(doors, jam)
 }

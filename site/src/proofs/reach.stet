@@ -18,9 +18,6 @@ proof fn walks_stay_within(lobby: Lobby, found: Map<Cell, List<Heading>>, steps:
 pub proof fn walking_reaches(lobby: Lobby, steps: [Heading], cell: Cell) {
   require walk_end(lobby, steps) == cell
   claim can_reach(lobby, cell)
-
-  spec walk = Walk { steps }
-  prove walk_end(lobby, walk.steps) == cell
 }
 
 pub proof fn a_step_reaches(lobby: Lobby, from: Cell, heading: Heading) {
@@ -30,7 +27,6 @@ pub proof fn a_step_reaches(lobby: Lobby, from: Cell, heading: Heading) {
   prove every walk: Walk {
     if walk_end(lobby, walk.steps) == from { can_reach(lobby, from.next(heading)) }
   } by {
-    prove (walk.steps + [heading])[..walk.steps.size] == walk.steps
     walking_reaches(lobby, walk.steps + [heading], from.next(heading))
   }
 }

@@ -72,8 +72,6 @@ proof fn one_push_further(start: Lobby, node: Node, next: Successor) {
   require is_walk_and_push(node.lobby, next.push, next.lobby)
   claim leads_to(start, node.route + [next.push], next.lobby)
   claim are_one_floor(node.lobby, next.lobby)
-
-  prove (node.route + [next.push])[..node.route.size] == node.route
 }
 
 proof fn finding_loses_nothing(start: Lobby, found: [Node], done: Int, node: Node) {
@@ -115,10 +113,6 @@ spec fn is_covered(found: [Node], done: Int, now: Position) -> Bool {
 proof fn a_twin_stands_for(found: [Node], now: Position) {
   require has_twin(found, now.lobby, now.pushes)
   claim any node in found { stands_for(node, now) }
-
-  prove every node in found { can_reach(node.lobby, node.lobby.bellhop) } by {
-    reach.walking_reaches(node.lobby, [], node.lobby.bellhop)
-  }
 }
 
 proof fn a_step_stays_with_its_node(
@@ -137,6 +131,8 @@ proof fn a_step_stays_with_its_node(
   reach.a_step_reaches(node.lobby, before.lobby.bellhop, heading)
 }
 
+// A step stays with its node. A push from a node that's done comes to another node, and a push from
+// one that's waiting goes beyond what has been searched.
 proof fn a_move_stays_covered(
   start: Lobby,
   found: [Node],
@@ -172,7 +168,6 @@ proof fn a_move_stays_covered(
     }
   } by {
     prove could_follow(found[i].lobby, Push { from: before.lobby.bellhop, heading }, after.lobby)
-    prove is_expanded(found, found[i])
     prove has_twin(found, after.lobby, found[i].route.size + 1)
     a_twin_stands_for(found, after)
   }
@@ -193,7 +188,6 @@ proof fn a_play_stays_covered(
   claim is_covered(found, done, positions[at]) and positions[at].pushes >= 0
 
   if at == 0 {
-    prove are_twins(found[0].lobby, start)
     a_twin_stands_for(found, positions[0])
   } else {
     a_play_stays_covered(start, found, done, positions, at - 1)

@@ -129,9 +129,7 @@ proof fn twins_end_alike(
   a_push_keeps_the_floor(one, heading, turns, after)
   a_push_keeps_the_floor(twin, heading, turns, twin_after)
   shapes_carry_alike(one.doors, twin.doors, turns, one.bellhop)
-  prove every i in 0..one.loads.size { place(after.loads[i]) == place(twin_after.loads[i]) } by {
-    shapes_carry_alike(one.doors, twin.doors, turns, one.loads[i].cell)
-  }
+  prove every i in 0..one.loads.size { place(after.loads[i]) == place(twin_after.loads[i]) }
 
   prove every i in 0..one.doors.size { is_same_shape(after.doors[i], twin_after.doors[i]) } by {
     shapes_turn_alike(one.doors[i], twin.doors[i], :clockwise)
@@ -144,6 +142,7 @@ proof fn no_wing_no_push(start: Lobby, push: Push) {
   claim every after: Lobby { not could_follow(start, push, after) }
 }
 
+// A twin can't make a push that jams here, since its turns would be a run here too.
 proof fn a_jam_stops_twins(start: Lobby, push: Push, there: Lobby, jam: Jam) {
   require only_bellhop_moved(start, there)
     and there.bellhop == push.from
@@ -169,6 +168,7 @@ proof fn a_jam_stops_twins(start: Lobby, push: Push, there: Lobby, jam: Jam) {
   }
 }
 
+// A twin's push has the same turns in the same order, so it ends in a twin.
 proof fn a_push_keeps_twins(start: Lobby, push: Push, there: Lobby, turns: [Turn], end: Lobby) {
   require only_bellhop_moved(start, there)
     and there.bellhop == push.from
