@@ -76,3 +76,31 @@ test "a preview's arrows curl the way that their doors would turn, and its burst
   expect tab.attribute(css("[data-turn^=C]"), "transform") == "translate(500.0 100.0) scale(1 1)"
   expect [200, 400].all(x => tab.count(css(".burst[transform^='translate({x}.0 100.0)']")) == 1)
 }
+
+test "a jam is marked while the mouse rests on some other arrow" {
+  set_time_limit(120s)
+  tab = open_floor(5)
+
+  // Only a browser with layout notices an arrow that comes back under a still mouse.
+  arrow = tab.bounding_box("Push door A counterclockwise from column 2, row 2")
+  tab.point_at(css("html"), arrow.x + arrow.width / 2.0, arrow.y + arrow.height / 2.0)
+  expect shows_turns(tab, ["A counterclockwise"])
+  press_all(tab, "right up right")
+  expect report(tab).starts_with("Jammed!") and tab.texts(css(".culprit")) == ["B", "A", "C"]
+}
+
+test "a jam stays marked when the concierge answers a question from before it" {
+  tab = open_floor(12)
+  tab.press("h")
+  expect report(tab) == "The concierge is thinking…"
+  press_all(tab, "right")
+  expect report(tab).ends_with("You can finish in 9 pushes.") and tab.count(css(".loop")) == 1
+}
+
+test "Undo, Redo and Restart's keys leave the marks and the hint alone when there's nothing to do" {
+  tab = open_floor(5)
+  press_all(tab, "h right up right")
+  press_all(tab, each("z", "y", "r"))
+  expect report(tab).starts_with("Jammed!") and tab.count(css(".loop")) == 1
+  expect tab.count(css(".hinted")) == 1
+}
