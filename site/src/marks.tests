@@ -1,4 +1,7 @@
 import test_tabs { BrowserTab, css, wait }
+import ./floors
+import ./game { Game }
+import ./grid { Heading }
 import ./steps { angle_of, click_push, open_floor, place_of, press_all, report, score }
 
 with test_tabs
@@ -103,4 +106,69 @@ test "Undo, Redo and Restart's keys leave the marks and the hint alone when ther
   press_all(tab, each("z", "y", "r"))
   expect report(tab).starts_with("Jammed!") and tab.count(css(".loop")) == 1
   expect tab.count(css(".hinted")) == 1
+}
+
+type Event = go(Heading) | undo | redo | restart | hint | pause | look_at_arrow | arrow_meets_mouse
+type Events = List<Event> where it.size <= 10
+
+// On each of these floors, the first push that way jams.
+table Snag     | floor: Int | heading: Heading {
+  palm_court   | 6          | :west
+  billiards    | 9          | :north
+  conservatory | 12         | :east
+}
+
+test "whatever else happens, the loop that's marked is the last move's jam" (
+  snag: Snag,
+  before: Events,
+  after: Events,
+) {
+  set_time_limit(120s)
+  tab = open_floor(snag.floor)
+  var game = Game((floors.numbered(snag.floor) else panic("there's no such floor")).lobby())
+  var blamed = List<Text>()
+  for event in before.filter(it => it is not :go(_)) + [:go(snag.heading)] + after + [:pause] {
+    match event {
+      :go(heading) => {
+        tab.press(["up", "right", "down", "left"][Int(heading)])
+        match game.go(heading) {
+          :jammed(jam) => blamed = jam.from_fork().ring().map(turn => words.door_letter(turn.door))
+          :stayed => {}
+          else => blamed.clear()
+        }
+      }
+      :undo => {
+        tab.press("z")
+        if game.can_undo() { blamed.clear() }
+        game.undo()
+      }
+      :redo => {
+        tab.press("y")
+        if game.can_redo() { blamed.clear() }
+        game.redo()
+      }
+      :restart => {
+        tab.press("r")
+        if game.can_restart() { blamed.clear() }
+        game.restart()
+      }
+      :hint => tab.press("h")
+      :pause => wait(1s)
+      :look_at_arrow => if first_arrow(tab) is some(arrow) {
+        tab.hover(arrow)
+        tab.hover(css("h2"))
+      }
+      :arrow_meets_mouse => if first_arrow(tab) is some(arrow) {
+        tab.fire_event(arrow, "pointerenter")
+      }
+    }
+
+    expect tab.texts(css(".culprit")) == blamed
+  }
+}
+
+// There are no arrows while the doors turn.
+fn first_arrow(tab: BrowserTab) -> Text? {
+  arrow = css(":not(.handle) + .handle")
+  if tab.count(arrow) == 0 { none } else { arrow }
 }
