@@ -6,6 +6,9 @@ import ./words
 
 // They're muted while there are marks to read. Their keys are prevented, or else the one that
 // clears a floor with reduced motion would go on to press the ending's button.
+//
+// The pointer aims by moving or pressing. It also enters an arrow that's drawn under it while it
+// rests, and a preview then would hide the jam that the player has just run into.
 pub view Handles(
   lobby: Lobby,
   hint: Push?,
@@ -29,7 +32,8 @@ pub view Handles(
       aria-label={words.push_name(push, turn)}
       transform="{layout.center_of(push.from).translation()} rotate({layout.degrees_of(push.heading)})"
       on.click={on.push(push)}
-      on.pointerenter={on.aim(push)}
+      on.pointermove={on.aim(push)}
+      on.pointerdown={on.aim(push)}
       on.pointerleave={on.leave(push)}
       on.focus={on.aim(push)}
       on.blur={on.leave(push)}

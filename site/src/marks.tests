@@ -98,6 +98,7 @@ test "a jam stays marked when the concierge answers a question from before it" {
   expect report(tab) == "The concierge is thinking…"
   press_all(tab, "right")
   expect report(tab).ends_with("You can finish in 9 pushes.") and tab.count(css(".loop")) == 1
+  expect tab.count(css(".report.jammed")) == 0
 }
 
 test "Undo, Redo and Restart's keys leave the marks and the hint alone when there's nothing to do" {
@@ -105,7 +106,7 @@ test "Undo, Redo and Restart's keys leave the marks and the hint alone when ther
   press_all(tab, "h right up right")
   press_all(tab, each("z", "y", "r"))
   expect report(tab).starts_with("Jammed!") and tab.count(css(".loop")) == 1
-  expect tab.count(css(".hinted")) == 1
+  expect tab.count(css(".hinted")) == 1 and tab.count(css(".report.jammed")) == 1
 }
 
 type Event = go(Heading) | undo | redo | restart | hint | pause | look_at_arrow | arrow_meets_mouse

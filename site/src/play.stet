@@ -24,6 +24,9 @@ pub live caption = if @report.is_empty() { @advice } else { @report }
 // The jam that the last push ran into, which stays marked until the next move.
 pub var jam: Jam? = none
 
+// The concierge may have spoken since.
+pub live is_reporting_jam = @jam is not none and not @report.is_empty()
+
 // The push whose arrow has the pointer or the focus.
 pub var aimed: Push? = none
 
@@ -126,7 +129,6 @@ pub action ask_for_hint() {
 fn advise(said: Str) {
   @advice = said
   @report = ""
-  @jam = none
 }
 
 fn drop_hint() {
@@ -136,16 +138,19 @@ fn drop_hint() {
 }
 
 pub fn undo() {
+  if not @game.can_undo() { return }
   @game.undo()
   settle()
 }
 
 pub fn redo() {
+  if not @game.can_redo() { return }
   @game.redo()
   settle()
 }
 
 pub fn restart() {
+  if not @game.can_restart() { return }
   @game.restart()
   settle()
 }

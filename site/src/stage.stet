@@ -24,7 +24,7 @@ pub view Stage() {
       <Room/>
       if play.lobby.is_cleared() and play.reel.is_idle() { <Ending/> }
     </div>
-    <p class="report" class.jammed={play.jam is not none} role="status">{play.caption}</p>
+    <p class="report" class.jammed={play.is_reporting_jam} role="status">{play.caption}</p>
     <Controls/>
   </section>
 }
