@@ -74,3 +74,18 @@ test "going back from the waiting room finds the game as it was, and no refusal 
   )
   expect tab.texts(css("h2")) == ["The Front Door"] and score(tab)[0] == "1"
 }
+
+test "a link that's cut short is refused, and doesn't open an easier floor" {
+  tab = open_hotel()
+
+  // The suitcase is the last thing on the board, and the floor can be cleared without it.
+  tab.store(:local, "draft", `"bbhaaacaoaciccl"`)
+  tab.click("Floor 13, build your own")
+  wait(1s)
+  tab.click("Copy link")
+  (_, some(fragment)) = (tab.copied() else "").cut('#') else panic("the link has no fragment")
+  friend = open_tab("/#{fragment[..fragment.size - each(3, 6)]}", browser: "friend")
+  wait(1s)
+  expect friend.texts(css("h2")) == ["The Front Door"]
+  expect friend.is_visible("That link is damaged, so its floor can't be opened.")
+}
