@@ -32,9 +32,8 @@ test "rubbing out a door takes only what it alone held up" {
   expect plan.read(blueprint.plan()) == plan.read("\n\n  @ .\n   │") and blueprint.lack() == :load
 }
 
-test "whatever is drawn comes back from its code, and can be played if it lacks nothing" (
-  stamps: [(u8, u8)],
-) {
+// Each stamp picks a mark, and one of the places where it can go.
+fn drawn(stamps: [(u8, u8)]) -> Blueprint {
   var blueprint = front_door()
   for (kind, choice) in stamps {
     mark = plan.marks.get(Int(kind) % (plan.marks.size + 1)) else :blank
@@ -42,6 +41,13 @@ test "whatever is drawn comes back from its code, and can be played if it lacks 
     if not places.is_empty() { blueprint.stamp(places[Int(choice) % places.size], mark) }
   }
 
+  blueprint
+}
+
+test "whatever is drawn comes back from its code, and can be played if it lacks nothing" (
+  stamps: [(u8, u8)],
+) {
+  blueprint = drawn(stamps)
   expect from_code(blueprint.code()) == blueprint
   if blueprint.lack() is none {
     lobby = plan.read(blueprint.plan()) else panic("it should be playable")
@@ -53,5 +59,15 @@ test "whatever is drawn comes back from its code, and can be played if it lacks 
       expect blueprint.marks.get(at(2 * load.cell.x, 2 * load.cell.y))
         == :load(load.kind, load.party)
     }
+  }
+}
+
+test "wherever a code is cut, the only floor that it can give is the whole one" (
+  stamps: [(u8, u8)],
+) {
+  blueprint = drawn(stamps)
+  code = blueprint.code()
+  for size in 0..=code.size {
+    if from_code(code[..size]) is some(part) and part.lack() is none { expect part == blueprint }
   }
 }
