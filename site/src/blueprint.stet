@@ -113,8 +113,9 @@ pub fn Blueprint.plan(self) -> Text {
 pub fn Blueprint.code(self) -> Text {
   var code = ""
 
-  // The doors come first, since the rest need their floor.
-  for spot in spots.sorted_by(spot => spot.pivot() is none) {
+  // The doors come first, since the rest need their floor. The bellhop comes last, so that a code
+  // that's cut short has none, and can't pass for another floor.
+  for spot in spots.sorted_by(spot => (@marks.get(spot) == :bellhop, spot.pivot() is none)) {
     mark = @marks.get(spot) else continue
     kind = plan.marks.find(mark) else panic("every mark has a glyph")
     for number in [spot.column, spot.row, kind] { code.push_char(Char(u8(97 + number))) }
@@ -133,4 +134,10 @@ pub fn from_code(code: Str) -> Blueprint? {
   }
 
   blueprint
+}
+
+// Only a finished design can be shared, so a link to one that lacks something has been cut short.
+pub fn from_link(code: Str) -> Blueprint? {
+  design = try from_code(code)
+  if design.lack() is none { design } else { none }
 }

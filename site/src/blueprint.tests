@@ -9,8 +9,9 @@ fn front_door() -> Blueprint {
   blueprint
 }
 
-// Links that people have sent must go on working, so this word must never change.
-expect front_door().code() == "bbhaaacaiaco"
+// Links that people have sent must go on working, whatever order their marks are in.
+expect from_code(each("bbhaaacaiaco", "bbhcaiacoaaa")) == front_door()
+expect front_door().code() == "bbhcaiacoaaa"
 expect plan.read(front_door().plan()) == plan.read("@ S\n ┼\n1 .")
 
 test "a damaged code is refused" {
@@ -67,7 +68,6 @@ test "wherever a code is cut, the only floor that it can give is the whole one" 
 ) {
   blueprint = drawn(stamps)
   code = blueprint.code()
-  for size in 0..=code.size {
-    if from_code(code[..size]) is some(part) and part.lack() is none { expect part == blueprint }
-  }
+  for size in 0..code.size { expect from_link(code[..size]) is none }
+  if blueprint.lack() is none { expect from_link(code) == blueprint }
 }

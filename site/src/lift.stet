@@ -39,7 +39,7 @@ task follow_link {
 
   if @screen == :waiting_room { @screen = :lobby }
   code = links.code else return
-  design = blueprint.from_code(code)
+  design = blueprint.from_link(code)
     else return refuse("That link is damaged, so its floor can't be opened.")
   @screen = :waiting_room
   verdict = await draft.inspect(
