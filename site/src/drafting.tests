@@ -110,3 +110,36 @@ test "a verdict that's still being worked out is dropped when the design changes
   wait(10s)
   expect report(tab) == "Start with a door. The floor comes with it."
 }
+
+const one_door = `"bbhcaiacoaaa"`
+
+// A tab that the browser has frozen doesn't hear what's saved meanwhile.
+fn sleep_through(tab: BrowserTab, saved: Str) {
+  tab.hide()
+  tab.store(:local, "draft", saved, is_heard: false)
+  tab.show()
+}
+
+test "a tab that has been asleep adds to the newest draft, and doesn't put its old one back" {
+  tab = open_drawing_board()
+  sleep_through(tab, one_door)
+  put(tab, "A door with two wings", "Corner 7, 5")
+  expect tab.stored(:local, "draft") == `"bbhnjbcaiacoaaa"`
+}
+
+test "Undo in a tab that has been asleep can't erase another tab's work" {
+  tab = open_drawing_board()
+  tab.click("Clear")
+  sleep_through(tab, one_door)
+  tab.click("Undo")
+  expect tab.stored(:local, "draft") == one_door
+}
+
+test "a draft that can't be read is put aside, and not just drawn over" {
+  // A later version of the page may have a piece that this one doesn't know.
+  unknown = `"bbhcaiacocczaaa"`
+  tab = open_drawing_board()
+  tab.store(:local, "draft", unknown)
+  put(tab, "A door with two wings", "Corner 7, 5")
+  expect tab.stored(:local, "draft.unread") == unknown
+}
