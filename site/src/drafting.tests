@@ -1,4 +1,5 @@
 import test_tabs { BrowserTab, css, wait }
+import ./blueprint { Blueprint, Spot }
 import ./helpers { endless_design }
 import ./steps { angle_of, open_hotel, place_of, press_all, report, score }
 
@@ -142,4 +143,49 @@ test "a draft that can't be read is put aside, and not just drawn over" {
   tab.store(:local, "draft", unknown)
   put(tab, "A door with two wings", "Corner 7, 5")
   expect tab.stored(:local, "draft.unread") == unknown
+}
+
+type Edit = stamp(is_west: Bool) | clear | undo | other_tab(is_heard: Bool) | reload
+type Edits = List<Edit> where it.size <= 12
+
+test "each edit is made to the newest draft, and Undo takes back only this tab's" (edits: Edits) {
+  tab = open_drawing_board()
+  tab.store(:local, "draft", one_door)
+  var newest = saved_design(tab), past = List<Blueprint>()
+  for i, step in edits {
+    before = copy newest
+    match step {
+      :stamp(is_west) => {
+        tab.click(if is_west { "Corner 1, 5" } else { "Corner 7, 5" })
+        newest.stamp(Spot { column: if is_west { 1 } else { 13 }, row: 9 }, :door(:two, :north))
+      }
+      :clear => if tab.is_enabled("Clear") {
+        tab.click("Clear")
+        newest = Blueprint()
+      }
+      :undo => {
+        if tab.is_enabled("Undo") { tab.click("Undo") }
+        if past.pop() is some(earlier) { newest = earlier }
+      }
+      :other_tab(is_heard) => {
+        // No two of its designs are alike.
+        newest.stamp(newest.spots_for(:door(:four, :north))[i + 1], :door(:four, :north))
+        tab.store(:local, "draft", "\"{newest.code()}\"", is_heard: is_heard)
+        past.clear()
+      }
+      :reload => {
+        tab.reload()
+        tab.click("Floor 13, build your own")
+        past.clear()
+      }
+    }
+
+    if step is :stamp(_) | :clear and newest != before { past.push(before) }
+    expect saved_design(tab) == newest
+  }
+}
+
+fn saved_design(tab: BrowserTab) -> Blueprint {
+  saved = tab.stored(:local, "draft") else panic("no draft is saved")
+  blueprint.from_code(saved.replace(`"`, "")) else panic("the draft can't be read")
 }
