@@ -10,20 +10,28 @@ import ./solver
 // Three doors and one guest, so that there's something to change.
 const first_draft = "hddffbjfceeaegikeo"
 
+// Storage puts aside a saved text that isn't one of these, before it saves over it.
+type Code = Text where blueprint.from_code(it) is not none
+
 // The blueprint is kept as its code. Undo would erase another tab's work, so that ends the history.
-live saved = storage.slot("draft", Text(first_draft), on.outside_change: @history.clear())
+// A tab that was frozen hasn't heard of that work, so each edit begins by reading the draft again.
+live saved = storage.slot("draft", Code(first_draft), on.outside_change: @history.clear())
 var history = undo.History<Text>.new()
 
-pub live design = blueprint.from_code(@saved.value) else Blueprint()
+pub live design = blueprint.from_code(@saved.value) else panic("a Code can be read")
 pub live can_undo = @history.can_undo()
 
 pub fn stamp(spot: Spot, mark: Mark) {
+  @saved.read_again()
   var changed = copy @design
   changed.stamp(spot, mark)
   save(changed)
 }
 
-pub fn clear() { save(Blueprint()) }
+pub fn clear() {
+  @saved.read_again()
+  save(Blueprint())
+}
 
 fn save(changed: Blueprint) {
   if changed == @design { return }
@@ -32,6 +40,7 @@ fn save(changed: Blueprint) {
 }
 
 pub fn undo() {
+  @saved.read_again()
   var code = copy @saved.value
   if @history.undo(edit code) { @saved.set(code) }
 }

@@ -145,6 +145,17 @@ test "a draft that can't be read is put aside, and not just drawn over" {
   expect tab.stored(:local, "draft.unread") == unknown
 }
 
+test "a design can be drawn and undone while there's no room to save it" {
+  tab = open_drawing_board()
+  if each(true, false) { tab.store(:local, "draft", one_door) }
+  tab.set_storage_full(true)
+  draw_front_door(tab)
+  expect report(tab) == "This can be cleared, and its par is 1."
+  expect tab.is_visible("Your changes couldn't be saved on this device.")
+  tab.click("Undo")
+  expect report(tab) == "It needs Madame Jade's elevator."
+}
+
 type Edit = stamp(is_west: Bool) | clear | undo | other_tab(is_heard: Bool) | reload
 type Edits = List<Edit> where it.size <= 12
 
