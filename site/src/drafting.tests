@@ -73,6 +73,17 @@ test "a door turns when it's placed again, and Undo brings back what was rubbed 
   expect angle_of(tab, "A") == 90.0 and place_of(tab, "Madame Jade") == (150.0, 50.0)
 }
 
+test "a design that's been undone too far can be brought back" {
+  tab = open_drawing_board()
+  draw_front_door(tab)
+  while tab.is_enabled("Undo") { tab.click("Undo") }
+  expect tab.count(css("[data-door]")) == 3
+  while tab.is_enabled("Redo") { tab.click("Redo") }
+  wait(1s)
+  expect report(tab) == "This can be cleared, and its par is 1."
+  expect place_of(tab, "Madame Jade") == (150.0, 50.0)
+}
+
 test "a draft lasts through a reload, and Undo can't erase another tab's work" {
   tab = open_drawing_board()
   draw_front_door(tab)
