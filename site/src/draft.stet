@@ -20,6 +20,7 @@ var history = undo.History<Text>.new()
 
 pub live design = blueprint.from_code(@saved.value) else panic("a Code can be read")
 pub live can_undo = @history.can_undo()
+pub live can_redo = @history.can_redo()
 
 pub fn stamp(spot: Spot, mark: Mark) {
   @saved.read_again()
@@ -43,6 +44,12 @@ pub fn undo() {
   @saved.read_again()
   var code = copy @saved.value
   if @history.undo(edit code) { @saved.set(code) }
+}
+
+pub fn redo() {
+  @saved.read_again()
+  var code = copy @saved.value
+  if @history.redo(edit code) { @saved.set(code) }
 }
 
 pub type Verdict = pending | lacks(Lack) | hopeless | too_hard | sound(Floor)

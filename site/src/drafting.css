@@ -5,6 +5,7 @@
 }
 
 header { display: grid; gap: .15rem }
+.controls { flex-wrap: wrap }
 .paper { position: relative; outline: none }
 .tools { display: flex; flex-wrap: wrap; justify-content: center; gap: .35rem }
 
@@ -24,6 +25,7 @@ header { display: grid; gap: .15rem }
 
 @media (max-width: 760px) {
   .drafting { grid-template-rows: auto auto min(72vw, 56dvh) auto auto }
+  .controls button { flex-basis: 30% }
   .tools { display: grid; grid-template-columns: repeat(7, auto) }
   .tool { width: min(2.9rem, 11.3vw); height: min(2.9rem, 11.3vw) }
 }

@@ -55,6 +55,9 @@ pub view DrawingBoard() {
       <button disabled={not draft.can_undo} on.click={draft.undo()}>
         <Icon name={icons.undo_2}/>"Undo"
       </button>
+      <button disabled={not draft.can_redo} on.click={draft.redo()}>
+        <Icon name={icons.redo_2}/>"Redo"
+      </button>
       <button disabled={draft.design.marks.is_empty()} on.click={draft.clear()}>
         <Icon name={icons.trash_2}/>"Clear"
       </button>

@@ -167,13 +167,13 @@ test "a design can be drawn and undone while there's no room to save it" {
   expect report(tab) == "It needs Madame Jade's elevator."
 }
 
-type Edit = stamp(is_west: Bool) | clear | undo | other_tab(is_heard: Bool) | reload
+type Edit = stamp(is_west: Bool) | clear | undo | redo | other_tab(is_heard: Bool) | reload
 type Edits = List<Edit> where it.size <= 12
 
 test "each edit is made to the newest draft, and Undo takes back only this tab's" (edits: Edits) {
   tab = open_drawing_board()
   tab.store(:local, "draft", one_door)
-  var newest = saved_design(tab), past = List<Blueprint>()
+  var newest = saved_design(tab), past = List<Blueprint>(), future = List<Blueprint>()
   for i, step in edits {
     before = copy newest
     match step {
@@ -187,22 +187,31 @@ test "each edit is made to the newest draft, and Undo takes back only this tab's
       }
       :undo => {
         if tab.is_enabled("Undo") { tab.click("Undo") }
-        if past.pop() is some(earlier) { newest = earlier }
+        if past.pop() is some(earlier) { future.push(replace(edit newest, earlier)) }
+      }
+      :redo => {
+        if tab.is_enabled("Redo") { tab.click("Redo") }
+        if future.pop() is some(later) { past.push(replace(edit newest, later)) }
       }
       :other_tab(is_heard) => {
         // No two of its designs are alike.
         newest.stamp(newest.spots_for(:door(:four, :north))[i + 1], :door(:four, :north))
         tab.store(:local, "draft", "\"{newest.code()}\"", is_heard: is_heard)
-        past.clear()
       }
       :reload => {
         tab.reload()
         tab.click("Floor 13, build your own")
-        past.clear()
       }
     }
 
-    if step is :stamp(_) | :clear and newest != before { past.push(before) }
+    if step is :other_tab(_) | :reload {
+      past.clear()
+      future.clear()
+    } else if step is :stamp(_) | :clear and newest != before {
+      past.push(before)
+      future.clear()
+    }
+
     expect saved_design(tab) == newest
   }
 }
