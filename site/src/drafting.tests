@@ -1,7 +1,7 @@
 import test_tabs { BrowserTab, css, wait }
 import ./blueprint { Blueprint, Spot }
 import ./helpers { endless_design }
-import ./steps { angle_of, open_hotel, place_of, press_all, report, score }
+import ./steps { angle_of, hold_key, open_hotel, place_of, press_all, report, score }
 
 with test_tabs
 
@@ -71,6 +71,14 @@ test "a door turns when it's placed again, and Undo brings back what was rubbed 
   expect tab.count(css(".tile")) == 0
   tab.click("Undo")
   expect angle_of(tab, "A") == 90.0 and place_of(tab, "Madame Jade") == (150.0, 50.0)
+}
+
+test "a key that's held on a place stamps it once" {
+  tab = open_drawing_board()
+  draw_front_door(tab)
+  tab.click("A door with three wings")
+  hold_key(tab, "Corner 1, 1", each("enter", "space"))
+  expect tab.count(css("[data-door=A] .wing")) == 3 and angle_of(tab, "A") == 0.0
 }
 
 test "a design that's been undone too far can be brought back" {

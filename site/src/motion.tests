@@ -1,6 +1,6 @@
 // Tests for players who have asked their device for less motion.
 import test_tabs { BrowserTab, css, wait }
-import ./steps { angle_of, open_floor, place_of, report, score }
+import ./steps { angle_of, hold_key, open_floor, place_of, report, score }
 
 with test_tabs
 
@@ -60,4 +60,13 @@ test "the key that makes the last push doesn't also press the ending's button" {
   tab.press(each("enter", "space"))
   wait(1s)
   expect tab.texts(css("h2")) == ["The Front Door"] and tab.is_visible("Impeccable service")
+}
+
+test "a double click or a held key pushes once, where the same arrow is there afterward" {
+  set_time_limit(120s)
+  tab = open_still_floor(5)
+  arrow = "Push door A counterclockwise from column 2, row 2"
+  if each(true, false) { tab.double_click(arrow) } else { hold_key(tab, arrow, "enter") }
+  wait(1s)
+  expect score(tab)[0] == "1" and tab.count(arrow) == 1
 }

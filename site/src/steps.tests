@@ -45,3 +45,11 @@ pub fn angle_of(tab: BrowserTab, door: Str) -> F64 {
 
 pub fn score(tab: BrowserTab) -> List<Text> { tab.texts(css(".score dd")) }
 pub fn report(tab: BrowserTab) -> Text { tab.texts(css(".report")).join("") }
+
+// Holds a key down on a control for long enough that it repeats.
+pub fn hold_key(tab: BrowserTab, control: Str, key: Str) {
+  tab.focus(control)
+  tab.key_down(key)
+  for _ in 0..3 { tab.key_repeat(key) }
+  tab.key_up(key)
+}
