@@ -1,6 +1,10 @@
 // Tests for players who have asked their device for less motion.
 import test_tabs { BrowserTab, css, wait }
+import ./floors
+import ./reach
+import ./words
 import ./steps { angle_of, hold_key, open_floor, place_of, report, score }
+import ./chain
 
 with test_tabs
 
@@ -69,4 +73,27 @@ test "a double click or a held key pushes once, where the same arrow is there af
   if each(true, false) { tab.double_click(arrow) } else { hold_key(tab, arrow, "enter") }
   wait(1s)
   expect score(tab)[0] == "1" and tab.count(arrow) == 1
+}
+
+test "however one of a floor's first arrows is pressed, it makes its one push, unless that jams" {
+  set_time_limit(120s)
+  gesture = each("double click", "enter", "space")
+  tab = open_still_floor(1)
+  for floor in floors.all {
+    lobby = floor.lobby()
+    tab.click("Floor {floor.number}, {floor.name}")
+    for push in reach.pushes(lobby) {
+      turn = lobby.turn_by(push.from, push.heading) else panic("an arrow is on a wing")
+      arrow = words.push_name(push, turn)
+      if gesture == "double click" {
+        tab.double_click(arrow)
+      } else {
+        hold_key(tab, arrow, gesture)
+      }
+
+      expect score(tab)[0] == if chain.react(lobby.doors, turn) is :jam(_) { "0" } else { "1" }
+      tab.press("r")
+      wait(600ms)
+    }
+  }
 }
