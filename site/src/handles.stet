@@ -37,8 +37,8 @@ pub view Handles(
       on.pointerleave={on.leave(push)}
       on.focus={on.aim(push)}
       on.blur={on.leave(push)}
-      on.keydown.enter.prevent={on.push(push)}
-      on.keydown.space.prevent={on.push(push)}
+      on.keydown.enter.prevent={if not event.repeat { on.push(push) }}
+      on.keydown.space.prevent={if not event.repeat { on.push(push) }}
     >
       // The target reaches over the wing, unless that can be pushed from its other side too.
       <path

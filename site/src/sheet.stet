@@ -53,8 +53,8 @@ pub view Sheet(design: Blueprint, tool: Mark, on.pick: Spot) {
         data-allow-double-press=""
         transform={point_at(spot).translation()}
         on.click={on.pick(spot)}
-        on.keydown.enter={on.pick(spot)}
-        on.keydown.space.prevent={on.pick(spot)}
+        on.keydown.enter={if not event.repeat { on.pick(spot) }}
+        on.keydown.space.prevent={if not event.repeat { on.pick(spot) }}
       >
         // Only the eraser has both cells and corners to choose from, so its targets are smaller.
         <circle class="target" r={if tool == :blank { 35 } else { 48 }}/>

@@ -67,7 +67,9 @@ view Room() {
       <marks.JamLoop doors={play.lobby.doors} jam={jam}/>
     }
     if play.is_calm and not play.lobby.is_cleared() {
+      // Each push gets new arrows, so that a double click can't make two when nothing is animated.
       <Handles
+        key={play.game.now.pushes}
         lobby={play.lobby}
         on.push={play.make_push(value)}
         hint={play.hint}
