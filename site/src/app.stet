@@ -6,8 +6,11 @@ import ./drafting { DrawingBoard }
 import ./help { Help }
 import ./keys
 import ./lift
+import ./links { BrowserCopier, Copier }
 import ./sound
 import ./stage { Stage }
+
+with Copier = BrowserCopier {}
 
 view Page() {
   var shows_help = false

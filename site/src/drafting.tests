@@ -1,4 +1,4 @@
-import test_tabs { BrowserTab, css, wait }
+import test_tabs { BrowserTab, css, role, wait }
 import ./blueprint { Blueprint, Spot }
 import ./helpers { endless_design }
 import ./steps { angle_of, hold_key, open_hotel, place_of, press_all, report, score }
@@ -71,6 +71,17 @@ test "a door turns when it's placed again, and Undo brings back what was rubbed 
   expect tab.count(css(".tile")) == 0
   tab.click("Undo")
   expect angle_of(tab, "A") == 90.0 and place_of(tab, "Madame Jade") == (150.0, 50.0)
+}
+
+test "the keyboard is shown each piece's name, as the mouse is" {
+  set_time_limit(120s)
+  tab = open_drawing_board()
+  tab.focus(css(`.tool[aria-label="The bellhop"]`))
+  for mark in tools[1..] {
+    tab.press("tab")
+    wait(1s)
+    expect tab.texts(role(:tooltip)) == [words.mark_name(mark)]
+  }
 }
 
 test "a key that's held on a place stamps it once" {

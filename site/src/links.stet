@@ -14,11 +14,24 @@ pub fn forget() {
   if @code is not none { router.replace("/") }
 }
 
+// The clipboard is behind a port, so that a test can have it refuse.
+pub port Copier {
+  put(text: Str) within forever -> copied | refused
+}
+
+pub data BrowserCopier {}
+
+pub BrowserCopier is Copier {
+  fn put(self, text: Str) -> Copier.put {
+    if await Clipboard.write(text) { :copied } else { :refused }
+  }
+}
+
 pub action share(take design: Blueprint) {
   skip if running
 
   link = "{window.location.origin}{window.location.pathname}#{prefix}{design.code()}"
-  if await Clipboard.write(link) {
+  if await Copier.put(link) == :copied {
     toasts.show("The link is copied. Whoever opens it can play this floor.", kind: :success)
   } else {
     toasts.show("This browser wouldn't copy the link, so here it is: {link}", duration: 0s)

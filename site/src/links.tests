@@ -89,3 +89,20 @@ test "a link that's cut short is refused, and doesn't open an easier floor" {
   expect friend.texts(css("h2")) == ["The Front Door"]
   expect friend.is_visible("That link is damaged, so its floor can't be opened.")
 }
+
+type RefusingCopier {}
+
+RefusingCopier is Copier {
+  fn put(self, _text: Str) -> Copier.put { :refused }
+}
+
+test "a link that the browser won't copy is put in a field, where the keyboard can copy it"
+    with Copier = RefusingCopier {} {
+  tab = open_hotel()
+  tab.click("Floor 13, build your own")
+  wait(1s)
+  tab.press_in("Copy link", "enter")
+  expect tab.is_focused("Link") and tab.value("Link").ends_with("/#plan=hddffbjfckeoegieea")
+  tab.press("escape")
+  expect tab.count(css("dialog")) == 0 and tab.is_focused("Copy link")
+}
