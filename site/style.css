@@ -53,5 +53,3 @@ h2 { font-family: var(--font-heading); font-size: clamp(1.45rem, 3vw, 2.2rem); f
   .controls { gap: .35rem }
   .controls button { flex: 1; min-height: 2.75rem; padding-inline: .3rem }
 }
-
-.toast { overflow-wrap: anywhere }

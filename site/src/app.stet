@@ -41,6 +41,7 @@ view Page() {
     </main>
     <aside><Directory/></aside>
     <toasts.ToastList/>
+    <links.UncopiedLink/>
     if @shows_help { <Help on.close={@shows_help = false}/> }
   </div>
 }

@@ -1,5 +1,6 @@
 // The drawing board, where the player designs the thirteenth floor.
 import icons { Icon }
+import widgets/tooltips
 import ./draft { Verdict }
 import ./floors
 import ./lift
@@ -39,7 +40,7 @@ pub view DrawingBoard() {
         <button
           class="plain tool"
           aria-label={words.mark_name(mark)}
-          title={words.mark_name(mark)}
+          data-tip={words.mark_name(mark)}
           aria-pressed={mark == @tool}
           on.click={@tool = mark}
         >
@@ -72,6 +73,7 @@ pub view DrawingBoard() {
         <Icon name={icons.play}/>"Play"
       </button>
     </div>
+    <tooltips.Tooltips/>
   </section>
 }
 

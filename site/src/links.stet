@@ -1,6 +1,7 @@
 // Links that carry a design. The whole floor is in the link, so nothing is sent to a server.
 import browser
 import router
+import widgets/dialog
 import widgets/toasts
 import ./blueprint { Blueprint }
 
@@ -27,6 +28,8 @@ pub BrowserCopier is Copier {
   }
 }
 
+var uncopied: Text? = none
+
 pub action share(take design: Blueprint) {
   skip if running
 
@@ -34,6 +37,19 @@ pub action share(take design: Blueprint) {
   if await Copier.put(link) == :copied {
     toasts.show("The link is copied. Whoever opens it can play this floor.", kind: :success)
   } else {
-    toasts.show("This browser wouldn't copy the link, so here it is: {link}", duration: 0s)
+    @uncopied = link
+  }
+}
+
+// The link is in a field, since a keyboard can't select plain text.
+pub view UncopiedLink() {
+  if @uncopied is some(link) {
+    <dialog.Dialog aria-label="Copy the link" on.close={@uncopied = none}>
+      <form on.submit={@uncopied = none}>
+        <p>"This browser wouldn't copy the link, so here it is."</p>
+        <input aria-label="Link" readonly autofocus value={link} on.mount={element.select()}/>
+        <footer><button>"Done"</button></footer>
+      </form>
+    </dialog.Dialog>
   }
 }
