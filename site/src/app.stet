@@ -7,10 +7,10 @@ import ./help { Help }
 import ./keys
 import ./lift
 import ./links { BrowserCopier, Copier }
-import ./sound
+import ./sound { BrowserSpeaker, Speaker }
 import ./stage { Stage }
 
-with Copier = BrowserCopier {}
+with Copier = BrowserCopier {}, Speaker = BrowserSpeaker {}
 
 view Page() {
   var shows_help = false

@@ -6,13 +6,10 @@ import ./reel { Motion }
 live setting = storage.slot("sound", true)
 pub live is_on = @setting.value
 
-var audio: AudioContext? = none
-
 pub fn toggle() { @setting.set(not @is_on) }
 
-// A browser allows sound only once it has been started by a click or a key press.
 pub fn wake() {
-  if @is_on and @audio is none and window.supports("AudioContext") { @audio = AudioContext() }
+  if @is_on { Speaker.wake() }
 }
 
 // A chain climbs this pentatonic scale, a note for each door. The pitches are in hertz.
@@ -34,15 +31,37 @@ pub fn play(motion: Motion) {
 }
 
 fn ring(frequency: F64, seconds: F64, loudness: F64 = 0.14, delay: F64 = 0.0) {
-  if not @is_on { return }
-  context = @audio else return
-  start = context.current_time + delay
-  tone = OscillatorNode(context, frequency: frequency, type: :triangle)
-  volume = GainNode(context)
-  volume.gain.set_value_at_time(loudness, start)
-  volume.gain.exponential_ramp_to_value_at_time(0.001, start + seconds)
-  tone.connect(volume)
-  volume.connect(context.destination)
-  tone.start(start)
-  tone.stop(start + seconds)
+  if @is_on { Speaker.ring(Note { frequency, seconds, loudness, delay }) }
+}
+
+pub data Note { frequency: F64, seconds: F64, loudness: F64, delay: F64 }
+
+// The speaker is behind a port, so that a test can listen.
+pub port Speaker {
+  // A browser allows sound only once it has been started by a click or a key press.
+  wake()
+  ring(note: Note)
+}
+
+var audio: AudioContext? = none
+
+pub data BrowserSpeaker {}
+
+pub BrowserSpeaker is Speaker {
+  fn wake(self) {
+    if sound.audio is none and window.supports("AudioContext") { sound.audio = AudioContext() }
+  }
+
+  fn ring(self, note: Note) {
+    context = sound.audio else return
+    start = context.current_time + note.delay
+    tone = OscillatorNode(context, frequency: note.frequency, type: :triangle)
+    volume = GainNode(context)
+    volume.gain.set_value_at_time(note.loudness, start)
+    volume.gain.exponential_ramp_to_value_at_time(0.001, start + note.seconds)
+    tone.connect(volume)
+    volume.connect(context.destination)
+    tone.start(start)
+    tone.stop(start + note.seconds)
+  }
 }
