@@ -1,4 +1,7 @@
-import test_tabs { BrowserTab, css, open_tab, wait }
+import test_tabs { BrowserTab, open_tab, wait }
+import ./floors
+import ./game { Game }
+import ./grid { Heading }
 import ./steps { press_all }
 
 type MuteSpeaker {}
@@ -38,4 +41,26 @@ test "with reduced motion a long walk is one tick, and not all its steps at once
   tab.set_reduced_motion(true)
   tab.click("Push door B clockwise from column 3, row 1")
   expect pitches() == [150.0, 98.0, 104.0]
+}
+
+type Headings = List<Heading> where it.size <= 6
+
+test "each step, turn, jam and delivery is heard just once, however fast the keys come" (
+  headings: Headings,
+) {
+  tab = open_loud_floor("5, The Triangle Bar")
+  tab.set_frame_rate(10)
+  var game = Game(floors.all[4].lobby()), notes = 0
+  for heading in headings {
+    tab.press(["up", "right", "down", "left"][Int(heading)])
+    notes += match game.go(heading) {
+      :walked => 1
+      :pushed(turns) => turns.size + if game.now.lobby.is_cleared() { 2 } else { 0 }
+      :jammed(_) => 2
+      :bumped(_) | :stayed => 0
+    }
+  }
+
+  wait(20s)
+  expect pitches().size == notes
 }
