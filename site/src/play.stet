@@ -52,6 +52,9 @@ task animate {
   var last_frame = await Window.next_frame()
   loop {
     now = await Window.next_frame()
+
+    // A frame that takes no time would leave a beat at its start, to be sounded again.
+    if now == last_frame { continue }
     if @reel.progress == 0.0 and @reel.beats.first() is some(beat) { sound.play(beat.motion) }
 
     // A hidden tab gets no frames, so a long gap counts as a short one.
@@ -67,10 +70,13 @@ pub fn open(chosen: Floor) {
   settle()
 }
 
-pub fn go(heading: Heading) {
+pub fn go(heading: Heading) { show(make_move(heading)) }
+
+// Returns the beats that show it.
+fn make_move(heading: Heading) -> List<Beat> {
   before = copy @lobby
   outcome = @game.go(heading)
-  if outcome == :stayed { return }
+  if outcome == :stayed { return [] }
   if @lobby.is_cleared() and @floor.number != floors.missing {
     progress.record(@floor.number, @game.now.pushes)
   }
@@ -79,9 +85,10 @@ pub fn go(heading: Heading) {
   @jam = if outcome is :jammed(found) { found } else { none }
   if outcome is :pushed(_) { drop_hint() }
   @report = words.outcome_report(outcome, before, @lobby)
-  show(beats_of(before, heading, outcome))
+  beats_of(before, heading, outcome)
 }
 
+// With reduced motion the beats take no time, so only the last is heard.
 fn show(take beats: List<Beat>) {
   sound.wake()
   if not Window.matches_media("(prefers-reduced-motion: reduce)") {
@@ -101,7 +108,9 @@ pub fn walk_to(cell: Cell) -> Bool {
     return false
   }
 
-  for heading in walk { go(heading) }
+  var beats = List<Beat>()
+  for heading in walk { beats.append(make_move(heading)) }
+  show(beats)
   true
 }
 
