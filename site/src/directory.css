@@ -21,7 +21,10 @@
   background: radial-gradient(circle at 35% 30%, #2b4443, #0c1d1f);
   color: var(--brass-light);
   font-size: 1.05rem;
-  transition: box-shadow .2s;
+}
+
+@media (prefers-reduced-motion: no-preference) {
+  .disc { transition: box-shadow .2s }
 }
 
 .floor:hover .disc { box-shadow: 0 0 10px var(--brass) }

@@ -7,7 +7,6 @@
   stroke-width: 2.5;
   stroke-linejoin: round;
   transform-origin: 0 -40px;
-  transition: scale .12s, opacity .12s;
 }
 
 .muted-arrow .arrow { scale: .7; opacity: .55 }
@@ -18,6 +17,7 @@
 .beacon { fill: rgb(92 240 138 / .3); stroke: #0c9c45; stroke-width: 3; transform-origin: 0 -40px }
 
 @media (prefers-reduced-motion: no-preference) {
+  .arrow { transition: scale .12s, opacity .12s }
   .beacon { animation: pulse .7s ease-in-out infinite alternate }
 }
 

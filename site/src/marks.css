@@ -1,4 +1,9 @@
-.marks { pointer-events: none; stroke-linecap: round; stroke-linejoin: round; animation: appear .15s }
+.marks { pointer-events: none; stroke-linecap: round; stroke-linejoin: round }
+
+@media (prefers-reduced-motion: no-preference) {
+  .marks { animation: appear .15s }
+}
+
 @keyframes appear { from { opacity: 0 } }
 
 .spin { --mark: #fff }

@@ -30,7 +30,11 @@ hgroup { display: grid; gap: 0 }
   -webkit-tap-highlight-color: transparent;
 }
 
-.room:has(> div) > svg { opacity: .35; transition: opacity .35s }
+.room:has(> div) > svg { opacity: .35 }
+
+@media (prefers-reduced-motion: no-preference) {
+  .room:has(> div) > svg { transition: opacity .35s }
+}
 
 .report.jammed { color: #ffab9e }
 
