@@ -20,7 +20,7 @@ pub view Handles(
   live pushes = reach.pushes(lobby)
 
   for push in @pushes key (push.from.x, push.from.y, push.heading) {
-    turn = lobby.turn_by(push.from, push.heading) else continue
+    turn = lobby.turn_by(push.from, push.heading) else panic("an arrow is on a wing")
     is_shared =
       @pushes.has(Push { from: push.from.next(push.heading), heading: push.heading.reversed() })
     <g

@@ -40,8 +40,9 @@ pub view Help(on.close) {
 
 // Each picture shows the bellhop about to push east.
 view Lesson(title: Str, drawing: Str, children: view()) {
-  lobby = plan.read(drawing) else return
-  foreseen = forecast.of(lobby, Push { from: lobby.bellhop, heading: :east }) else return
+  lobby = plan.read(drawing) else panic("a lesson is of a lobby")
+  foreseen = forecast.of(lobby, Push { from: lobby.bellhop, heading: :east })
+    else panic("there's a wing to his east")
 
   <section>
     <svg viewBox={layout.view_box(lobby)} aria-hidden="true">

@@ -74,7 +74,7 @@ view Burst(corner: Corner) {
 // The rides are drawn on the floor, under the riders, with a ring where each would end.
 pub view Tracks(trails: [Trail]) {
   for i, trail in trails key i {
-    last = trail.hops.last() else continue
+    last = trail.hops.last() else panic("a trail has a hop")
     <g class="marks ride {trail.party?.name else "bellhop"}">
       <circle class="stop" r="36" transform={center_of(last.to).translation()}/>
       <path class="track" d={track(trail)}/>

@@ -45,7 +45,10 @@ table mark_of(glyph: Char) -> Mark? {
 const glyphs: List<Char> = "@│─┴├┬┤┼SJAsja123".chars.list()
 pub const marks: List<Mark> = glyphs.filter_map(mark_of)
 
-pub fn glyph_of(mark: Mark) -> Char { glyphs.first_where(glyph => mark_of(glyph) == mark) else ' ' }
+pub fn glyph_of(mark: Mark) -> Char {
+  if mark == :blank { return ' ' }
+  glyphs.first_where(glyph => mark_of(glyph) == mark) else panic("every mark has a glyph")
+}
 
 // This is none if the plan isn't of a lobby that could be played.
 pub fn read(plan: Str) -> Lobby? {

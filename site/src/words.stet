@@ -75,7 +75,7 @@ pub fn hint_report(answer: Answer?, lobby: Lobby) -> Text {
     none => "The concierge can't see a way from here. Try undoing a few pushes."
     some(:hopeless) => "This can't be cleared any more. Undo, or restart."
     some(:route(route)) => {
-      push = route.first() else return ""
+      push = route.first() else panic("a cleared lobby gets no hint")
       turn = lobby.turn_by(push.from, push.heading) else panic("a route's push has a wing")
       "Push {door_letter(turn.door)} {turn.spin.name} at the green arrow. You can finish in {route.size.with_noun("push", "pushes")}."
     }
