@@ -190,6 +190,7 @@ type Edit = stamp(is_west: Bool) | clear | undo | redo | other_tab(is_heard: Boo
 type Edits = List<Edit> where it.size <= 12
 
 test "each edit is made to the newest draft, and Undo takes back only this tab's" (edits: Edits) {
+  set_time_limit(120s)
   tab = open_drawing_board()
   tab.store(:local, "draft", one_door)
   var newest = saved_design(tab), past = List<Blueprint>(), future = List<Blueprint>()

@@ -126,6 +126,7 @@ test "whatever else happens, the loop that's marked is the last move's jam" (
 ) {
   set_time_limit(120s)
   tab = open_floor(snag.floor)
+  tab.set_frame_rate(20)
   var game = Game((floors.numbered(snag.floor) else panic("there's no such floor")).lobby())
   var blamed = List<Text>()
   for event in before.filter(it => it is not :go(_)) + [:go(snag.heading)] + after + [:pause] {

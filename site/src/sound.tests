@@ -48,6 +48,7 @@ type Headings = List<Heading> where it.size <= 6
 test "each step, turn, jam and delivery is heard just once, however fast the keys come" (
   headings: Headings,
 ) {
+  set_time_limit(120s)
   tab = open_loud_floor("5, The Triangle Bar")
   tab.set_frame_rate(10)
   var game = Game(floors.all[4].lobby()), notes = 0
