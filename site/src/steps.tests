@@ -11,10 +11,14 @@ pub fn open_hotel(address: Str = "/") -> BrowserTab {
 }
 
 pub fn open_floor(number: Int) -> BrowserTab {
-  floor = floors.numbered(number) else panic("there's no such floor")
   tab = open_hotel()
-  tab.click("Floor {number}, {floor.name}")
+  click_floor(tab, number)
   tab
+}
+
+pub fn click_floor(tab: BrowserTab, number: Int) {
+  floor = floors.numbered(number) else panic("there's no such floor")
+  tab.click("Floor {number}, {floor.name}")
 }
 
 // Presses each key, and then lets the doors come to rest.
