@@ -1,6 +1,11 @@
 // Tests that a half-played floor is found as it was left.
 import test_tabs { BrowserTab, css, wait }
-import ./steps { click_floor, open_floor, open_hotel, place_of, press_all, report, score }
+import ./floors
+import ./game { Game }
+import ./grid { Heading }
+import ./layout
+import ./words
+import ./steps { angle_of, click_floor, open_floor, open_hotel, place_of, press_all, report, score }
 
 with test_tabs
 
@@ -148,4 +153,112 @@ test "play goes on while storage is full, and another floor's button still loses
   click_floor(tab, 2)
   click_floor(tab, 7)
   expect score(tab)[0] == "2"
+}
+
+// The first is often cleared by chance, and the second has jams and room to walk.
+type Number = Int where it == 1 or it == 5
+type Move = go(Heading) | undo | redo | restart
+type Event = move(Move) | open(Number) | open_by_way_of_board(Number) | reload | change_tabs
+type Events = List<Event> where it.size <= 24
+
+// A tab, and the game that it should be showing.
+data Player { tab: BrowserTab, floor: Int, game: Game }
+
+fn fresh(floor: Int) -> Game {
+  Game((floors.numbered(floor) else panic("there's no such floor")).lobby())
+}
+
+// The model never saves or reads anything. It just holds on to each floor's last game.
+test "however a floor is left, in either of two tabs, it opens as its last move left it" (
+  events: Events,
+) {
+  set_time_limit(120s)
+  var other = Player { tab: open_floor(1), floor: 1, game: fresh(1) }
+  var player = Player { tab: open_floor(5), floor: 5, game: fresh(5) }
+  for tab in [other.tab, player.tab] { tab.set_frame_rate(20) }
+  var kept = Map<Int, Game>(), last_opened = 5
+  for event in events + [:reload] {
+    match event {
+      :move(move) => {
+        before = copy player.game
+        make(edit player, move)
+        if player.game.now.lobby.is_cleared() and player.game != before {
+          kept[player.floor] = fresh(player.floor)
+        } else if player.game != before {
+          kept[player.floor] = player.game
+        }
+      }
+      :open(floor) if floor == player.floor => {
+        click_floor(player.tab, floor)
+        last_opened = floor
+        if player.game.now.lobby.is_cleared() {
+          player.game.restart()
+          kept[floor] = player.game
+        }
+      }
+      :open(floor) | :open_by_way_of_board(floor) => {
+        if event is :open_by_way_of_board(_) { player.tab.click("Floor 13, build your own") }
+        click_floor(player.tab, floor)
+        last_opened = floor
+        player = Player { ..player, floor, game: kept.get(floor) else fresh(floor) }
+      }
+      :reload => {
+        player.tab.reload()
+        player = Player {
+          ..player,
+          floor: last_opened,
+          game: kept.get(last_opened) else fresh(last_opened),
+        }
+      }
+      :change_tabs => other = replace(edit player, other)
+    }
+
+    expect_drawn(player)
+    expect_drawn(other)
+  }
+
+  for move in [Move.undo, Move.redo] {
+    while if move == :undo { player.game.can_undo() } else { player.game.can_redo() } {
+      make(edit player, move)
+      expect_drawn(player)
+    }
+  }
+}
+
+fn make(edit player: Player, move: Move) {
+  match move {
+    :go(heading) => {
+      press_all(player.tab, ["up", "right", "down", "left"][Int(heading)])
+      _ = player.game.go(heading)
+    }
+    :undo => {
+      player.tab.press("z")
+      player.game.undo()
+    }
+    :redo => {
+      player.tab.press("y")
+      player.game.redo()
+    }
+    :restart => {
+      player.tab.press("r")
+      player.game.restart()
+    }
+  }
+}
+
+fn expect_drawn(player: Player) {
+  (tab, lobby) = (player.tab, player.game.now.lobby)
+  expect score(tab)[0] == "{player.game.now.pushes}"
+  expect tab.is_enabled("Undo") == player.game.can_undo()
+  expect tab.is_enabled("Redo") == player.game.can_redo()
+  for i, door in lobby.doors {
+    expect angle_of(tab, words.door_letter(i)) == layout.degrees_of(door.facing)
+  }
+
+  waiting = lobby.loads.filter(load => not load.is_delivered)
+  expect tab.count(css(".load")) == waiting.size
+  for (name, cell) in waiting.map(load => (words.load_name(load), load.cell))
+      + [("The bellhop", lobby.bellhop)] {
+    expect place_of(tab, name) == (layout.center_of(cell).x, layout.center_of(cell).y)
+  }
 }
