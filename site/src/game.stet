@@ -1,8 +1,9 @@
 // One attempt at a floor: the lobby as it stands, the pushes so far, and the way back.
-import extra/undo
 import ./chain { Jam, Turn }
 import ./grid { Heading }
 import ./lobby { Load, Lobby, can_step, faces_a_wing, is_jammed, is_push, is_step, pushes_to }
+
+part proofs/game
 
 pub data Position { lobby: Lobby, pushes: Int = 0 }
 
@@ -23,17 +24,43 @@ pub spec fn is_play(start: Lobby, positions: [Position]) -> Bool {
     and every i in 1..positions.size { follows(positions[i - 1], positions[i]) }
 }
 
+// Legal moves lead from the start to this position, in exactly its count of pushes.
+pub spec fn is_reached(start: Lobby, position: Position) -> Bool {
+  any play: Play { is_play_to(start, play.positions, position) }
+}
+
+// Nobody moves once the floor is cleared.
+spec fn is_play_to(start: Lobby, positions: [Position], end: Position) -> Bool {
+  is_play(start, positions)
+    and positions.last() == end
+    and every i in 0..positions.size - 1 { not positions[i].lobby.is_cleared() }
+}
+
 // What came of trying to go one way.
 pub type Outcome = walked | pushed(List<Turn>) | jammed(Jam) | bumped(Load) | stayed
 
-pub type Game { start: Position, pub readonly now: Position, history: undo.History<Position> }
-  claim @start.pushes == 0 and @history.max_steps > 0
+const max_undo_steps = 1000
+
+// Undo goes to the last position of `past`, and Redo to the last of `future`.
+pub type Game {
+  pub readonly start: Position,
+  pub readonly now: Position,
+  pub readonly past: List<Position> = [],
+  pub readonly future: List<Position> = [],
+}
+  claim @start.pushes == 0
+  // However a game was come by, it has no position that couldn't have been played.
+  claim is_reached(@start.lobby, @now)
+  claim every position in @past { is_reached(@start.lobby, position) }
+  claim every position in @future { is_reached(@start.lobby, position) }
 
 pub fn Game.new(lobby: Lobby) -> Game {
   claim result.start == Position { lobby, pushes: 0 } and result.now == result.start
   claim not result.can_undo() and not result.can_redo()
 
-  Game { start: Position { lobby }, now: Position { lobby }, history: undo.History<Position>.new() }
+  start = Position { lobby }
+  proof the_start_is_reached(start)
+  Game { start, now: start }
 }
 
 // The bellhop pushes if there's a wing that way, and otherwise tries to walk.
@@ -63,18 +90,23 @@ pub fn Game.go(edit self, heading: Heading) -> Outcome {
   claim if result is :pushed(_) {
     is_one_step_on(old self, self)
   } else {
-    identical(@history, old @history)
+    identical((@past, @future), old (@past, @future))
   }
 
   claim @start == old @start
 
   if @now.lobby.is_cleared() { return :stayed }
-  if @now.lobby.walk(heading) { return :walked }
   before = copy @now
+  if @now.lobby.walk(heading) {
+    proof a_move_reaches(@start.lobby, before, @now)
+    return :walked
+  }
+
   match @now.lobby.push(heading) {
     some(:turns(turns)) => {
       @now.pushes += 1
-      @history.record(before)
+      proof a_move_reaches(@start.lobby, before, @now)
+      @record(before)
       :pushed(turns)
     }
     some(:jam(jam)) => :jammed(jam)
@@ -86,34 +118,40 @@ pub fn Game.go(edit self, heading: Heading) -> Outcome {
   }
 }
 
-pub fn Game.can_undo(self) -> Bool { @history.can_undo() }
-pub fn Game.can_redo(self) -> Bool { @history.can_redo() }
+fn Game.record(edit self, take before: Position) {
+  proved require is_reached(@start.lobby, before)
+
+  @future.clear()
+  @past.push(before)
+  if @past.size > max_undo_steps { _ = @past.remove(0) }
+}
+
+pub fn Game.can_undo(self) -> Bool { not @past.is_empty() }
+pub fn Game.can_redo(self) -> Bool { not @future.is_empty() }
 pub fn Game.can_restart(self) -> Bool { @now.pushes > 0 }
 
 pub fn Game.undo(edit self) {
-  claim @now == undone(old self).now
   claim if old @can_undo() {
-    @can_redo() and redone(self) == old self
+    @past + [@now] == old @past and @future == old @future + [old @now]
   } else {
     identical(self, old self)
   }
 
   claim @start == old @start
 
-  @history.undo(edit @now)
+  if @past.pop() is some(earlier) { @future.push(replace(edit @now, earlier)) }
 }
 
 pub fn Game.redo(edit self) {
-  claim @now == redone(old self).now
   claim if old @can_redo() {
-    @can_undo() and undone(self).now == old @now
+    @future + [@now] == old @future and @past == old @past + [old @now]
   } else {
     identical(self, old self)
   }
 
   claim @start == old @start
 
-  @history.redo(edit @now)
+  if @future.pop() is some(later) { @past.push(replace(edit @now, later)) }
 }
 
 // Starting over is a step like any other, so a slip of the finger can be undone.
@@ -126,21 +164,12 @@ pub fn Game.restart(edit self) {
 
   claim @start == old @start
 
-  if @can_restart() { @history.record(replace(edit @now, @start)) }
+  proof the_start_is_reached(@start)
+  if @can_restart() { @record(replace(edit @now, @start)) }
 }
 
-// Undo would go back to `before`, and there's nothing to redo.
+// Undo would go back to `before`, and on through its steps, and there's nothing to redo.
 spec fn is_one_step_on(before: Game, after: Game) -> Bool {
-  after.can_undo() and undone(after).now == before.now and not after.can_redo()
-}
-
-// A claim can't make a call that edits, so it asks these what's one step back or forward.
-fn undone(take game: Game) -> Game {
-  game.history.undo(edit game.now)
-  game
-}
-
-fn redone(take game: Game) -> Game {
-  game.history.redo(edit game.now)
-  game
+  forgotten = if before.past.size < max_undo_steps { 0 } else { 1 }
+  after.past == before.past[forgotten..] + [before.now] and not after.can_redo()
 }
