@@ -1,4 +1,5 @@
 // One attempt at a floor: the lobby as it stands, the pushes so far, and the way back.
+import json { Json }
 import ./chain { Jam, Turn }
 import ./grid { Heading }
 import ./lobby { Load, Lobby, can_step, faces_a_wing, is_jammed, is_push, is_step, pushes_to }
@@ -39,6 +40,10 @@ spec fn is_play_to(start: Lobby, positions: [Position], end: Position) -> Bool {
 // What came of trying to go one way.
 pub type Outcome = walked | pushed(List<Turn>) | jammed(Jam) | bumped(Load) | stayed
 
+// What Undo takes back. A push is made from the cell at x and y.
+pub type Move = push(x: Int, y: Int, heading: Heading) | restart
+Move is Json
+
 const max_undo_steps = 1000
 
 // Undo goes to the last position of `past`, and Redo to the last of `future`.
@@ -47,8 +52,10 @@ pub type Game {
   pub readonly now: Position,
   pub readonly past: List<Position> = [],
   pub readonly future: List<Position> = [],
+  // These lead from the start to the oldest position, and then from each to the next.
+  pub readonly moves: List<Move> = [],
 }
-  claim @start.pushes == 0
+  claim @start.pushes == 0 and @moves.size >= @past.size + @future.size
   // However a game was come by, it has no position that couldn't have been played.
   claim is_reached(@start.lobby, @now)
   claim every position in @past { is_reached(@start.lobby, position) }
@@ -90,7 +97,7 @@ pub fn Game.go(edit self, heading: Heading) -> Outcome {
   claim if result is :pushed(_) {
     is_one_step_on(old self, self)
   } else {
-    identical((@past, @future), old (@past, @future))
+    identical(self, Game { ..old self, now: @now })
   }
 
   claim @start == old @start
@@ -106,7 +113,7 @@ pub fn Game.go(edit self, heading: Heading) -> Outcome {
     some(:turns(turns)) => {
       @now.pushes += 1
       proof a_move_reaches(@start.lobby, before, @now)
-      @record(before)
+      @record(before, :push(before.lobby.bellhop.x, before.lobby.bellhop.y, heading))
       :pushed(turns)
     }
     some(:jam(jam)) => :jammed(jam)
@@ -118,12 +125,26 @@ pub fn Game.go(edit self, heading: Heading) -> Outcome {
   }
 }
 
-fn Game.record(edit self, take before: Position) {
+fn Game.record(edit self, take before: Position, move: Move) {
   proved require is_reached(@start.lobby, before)
 
+  @moves.truncate(@moves.size - @future.size)
+  @moves.push(move)
   @future.clear()
   @past.push(before)
-  if @past.size > max_undo_steps { _ = @past.remove(0) }
+  if @past.size > max_undo_steps {
+    _ = @past.remove(0)
+
+    // Once a restart can't be undone, the moves up to it lead nowhere.
+    forgotten = @moves.size - @past.size
+    if @moves[forgotten - 1] == :restart { @moves.remove_range(0, forgotten) }
+  }
+}
+
+pub fn Game.forget_past(edit self) {
+  claim identical(self, Game { ..old self, past: [] })
+
+  @past.clear()
 }
 
 pub fn Game.can_undo(self) -> Bool { not @past.is_empty() }
@@ -165,7 +186,7 @@ pub fn Game.restart(edit self) {
   claim @start == old @start
 
   proof the_start_is_reached(@start)
-  if @can_restart() { @record(replace(edit @now, @start)) }
+  if @can_restart() { @record(replace(edit @now, @start), :restart) }
 }
 
 // Undo would go back to `before`, and on through its steps, and there's nothing to redo.

@@ -1,0 +1,88 @@
+// A game in the form that's saved. It has the moves and not the lobbies, so whatever has been
+// written there, the only way to get a game back is to play it.
+import json { Json }
+import ./floors { Floor }
+import ./game { Game, Move }
+import ./grid { Cell }
+import ./reach
+
+// `places` has the bellhop's x and y in each position that Undo and Redo can give, oldest first,
+// and `at` says which of them the game is in.
+pub data Attempt { plan: Text, moves: List<Move>, places: List<(Int, Int)>, at: Size }
+Attempt is Json { is_saved = true }
+
+pub fn of(floor: Floor, game: Game) -> Attempt {
+  Attempt {
+    plan: floor.plan,
+    moves: game.moves,
+    places: game.past.map(place) + [place(game.now)] + game.future.map(place).reversed(),
+    at: game.past.size,
+  }
+}
+
+fn place(position: game.Position) -> (Int, Int) {
+  (position.lobby.bellhop.x, position.lobby.bellhop.y)
+}
+
+// This is none if the attempt is at another plan, can't be played, or has nothing left to do.
+pub fn Attempt.resume(self, floor: Floor) -> Game? {
+  claim if result is some(resumed) {
+    @plan == floor.plan
+      and resumed.start.lobby == floor.lobby()
+      and not resumed.now.lobby.is_cleared()
+  }
+
+  if @plan != floor.plan or @at >= @places.size { return none }
+  var resumed = Game(floor.lobby())
+  for move in @moves {
+    invariant resumed.start.lobby == floor.lobby()
+
+    if not make(edit resumed, move) { return none }
+  }
+
+  // Going back through the steps leaves the bellhop where he stood in each.
+  if @places.size > resumed.past.size + 1 { return none }
+  for i, (x, y) in reverse @places {
+    invariant resumed.start.lobby == floor.lobby()
+
+    if not walk(edit resumed, Cell { x, y }) { return none }
+    if i > 0 { resumed.undo() }
+  }
+
+  resumed.forget_past()
+  for _ in 0..@at {
+    invariant resumed.start.lobby == floor.lobby()
+
+    resumed.redo()
+  }
+
+  if resumed.now.lobby.is_cleared() { none } else { resumed }
+}
+
+// These two return false if the rules don't allow it.
+fn make(edit played: Game, move: Move) -> Bool {
+  claim played.start == old played.start
+
+  match move {
+    :push(x, y, heading) => walk(edit played, Cell { x, y }) and played.go(heading) is :pushed(_)
+    :restart => {
+      if not played.can_restart() { return false }
+      played.restart()
+      true
+    }
+  }
+}
+
+fn walk(edit played: Game, cell: Cell) -> Bool {
+  claim played.start == old played.start
+
+  if played.now.lobby.bellhop == cell { return true }
+  steps = reach.walks(played.now.lobby).get(cell) else return false
+  for heading in steps {
+    invariant played.start == old played.start
+
+    if played.go(heading) != :walked { return false }
+  }
+
+  true
+}
