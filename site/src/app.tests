@@ -134,13 +134,16 @@ test "the help shows a push, a strike and a jam, and keeps the keys from the gam
   expect tab.count(css("dialog")) == 0 and score(tab)[0] == "0"
 }
 
-test "pressing the button of the floor that's open loses nothing that Undo can't bring back" {
+test "the button of the floor that's open restarts it only once it's cleared, and Undo goes back" {
   tab = open_floor(2)
   press_all(tab, "down")
   tab.click("Floor 2, The Vestibule")
+  expect score(tab)[0] == "1" and tab.is_focused(css(".room"))
+  press_all(tab, "right")
+  tab.click("Floor 2, The Vestibule")
   expect score(tab)[0] == "0" and tab.is_focused(css(".room"))
   tab.click("Undo")
-  expect score(tab)[0] == "1"
+  expect score(tab)[0] == "2"
 }
 
 test "a T is drawn with its gap on the right side" {

@@ -14,7 +14,7 @@ pub var screen = Screen.lobby
 pub live floor_number = if @screen == :lobby { play.floor.number } else { floors.missing }
 
 pub fn go_to(floor: Floor) {
-  play.open(floor)
+  play.open(floor, is_on_screen: @screen == :lobby and floor == play.floor)
   arrive(:lobby)
   Window.focus("room")
 }
@@ -37,7 +37,7 @@ fn arrive(next: Screen) {
 task follow_link {
   restart on links.code
 
-  if @screen == :waiting_room { @screen = :lobby }
+  if @screen == :waiting_room { come_back() }
   code = links.code else return
   design = blueprint.from_link(code)
     else return refuse("That link is damaged, so its floor can't be opened.")
@@ -54,5 +54,12 @@ task follow_link {
 
 fn refuse(reason: Str) {
   toasts.show(reason, kind: :error)
+  if @screen != :lobby { come_back() }
   arrive(:lobby)
+}
+
+// The floor that was open before is opened again, since it may have been left cleared.
+fn come_back() {
+  play.open(play.floor)
+  @screen = :lobby
 }

@@ -1,8 +1,8 @@
 // The game that's being played, and everything that the player can do to it.
 import ./chain { Jam }
+import ./cloakroom
 import ./concierge
 import ./floors { Floor }
-import ./game { Game }
 import ./grid { Cell, Heading }
 import ./progress
 import ./reach { Push }
@@ -11,7 +11,7 @@ import ./sound
 import ./words
 
 pub var floor = floors.numbered(progress.ledger.floor) else floors.all[0]
-pub var game = Game(@floor.lobby())
+pub var game = cloakroom.collect(@floor)
 
 // What the last move did, in words.
 var report = ""
@@ -44,7 +44,7 @@ pub live is_calm = @reel.is_only_walking()
 tested claim if @jam is some(jam) { chain.react(@lobby.doors, jam.one[0]) == :jam(jam) }
 tested claim if @hint is some(push) { reach.pushes(@lobby).has(push) }
 tested claim if @lobby.is_cleared() { @game.now.pushes >= @floor.par }
-tested claim @lobby.elevators == @floor.lobby().elevators
+tested claim @game.start.lobby == @floor.lobby()
 
 task animate {
   run while not @reel.is_idle()
@@ -63,12 +63,21 @@ task animate {
   }
 }
 
-pub fn open(chosen: Floor) {
+// The lobby that's on screen stays as it is, whatever another tab has saved, unless it's cleared.
+pub fn open(chosen: Floor, is_on_screen: Bool = false) {
   if chosen.number != floors.missing { progress.visit(chosen.number) }
-  if chosen == @floor { @game.restart() } else { @game = Game(chosen.lobby()) }
-  @floor = chosen
+  if not is_on_screen {
+    @floor = chosen
+    @game = cloakroom.collect(chosen)
+  } else if @lobby.is_cleared() {
+    restart()
+  }
+
   settle()
 }
+
+// Only a move saves the game, so that of two tabs on one floor, the last to move is kept.
+fn save() { cloakroom.keep(@floor, @game) }
 
 pub fn go(heading: Heading) { show(make_move(heading)) }
 
@@ -77,6 +86,7 @@ fn make_move(heading: Heading) -> List<Beat> {
   before = copy @lobby
   outcome = @game.go(heading)
   if outcome == :stayed { return [] }
+  if outcome is :walked | :pushed(_) { save() }
   if @lobby.is_cleared() and @floor.number != floors.missing {
     progress.record(@floor.number, @game.now.pushes)
   }
@@ -149,18 +159,21 @@ fn drop_hint() {
 pub fn undo() {
   if not @game.can_undo() { return }
   @game.undo()
+  save()
   settle()
 }
 
 pub fn redo() {
   if not @game.can_redo() { return }
   @game.redo()
+  save()
   settle()
 }
 
 pub fn restart() {
   if not @game.can_restart() { return }
   @game.restart()
+  save()
   settle()
 }
 

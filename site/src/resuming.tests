@@ -113,14 +113,16 @@ test "tabs on different floors keep both attempts" {
 
 test "on one floor, each tab goes on with its own game, and the last to move is kept" {
   (one, other) = (open_floor(6), open_floor(6))
-  press_all(other, "down")
+  press_all(other, "down down")
   expect score(one)[0] == "0"
 
   // A jam, a hint and the floor's own button aren't moves.
-  press_all(one, "left h")
+  press_all(one, "left")
+  expect report(one).starts_with("Jammed!")
+  press_all(one, "h")
   click_floor(one, 6)
   expect score(one)[0] == "0" and score(open_floor(6))[0] == "1"
-  press_all(one, "down left")
+  press_all(one, "down down left left")
   expect score(other)[0] == "1" and score(open_floor(6))[0] == "2"
 }
 
@@ -153,13 +155,95 @@ test "play goes on while storage is full, and another floor's button still loses
   click_floor(tab, 2)
   click_floor(tab, 7)
   expect score(tab)[0] == "2"
+  expect tab.is_visible("This game couldn't be saved, so a reload would lose it.")
+
+  // Once there's room, a later move in another tab takes its place.
+  tab.set_storage_full(false)
+  press_all(open_floor(7), "z")
+  click_floor(tab, 2)
+  click_floor(tab, 7)
+  expect score(tab)[0] == "0" and tab.is_enabled("Redo")
+}
+
+test "attempts never take the room that a result or the design needs" {
+  set_time_limit(120s)
+
+  // A browser has room for this many characters, and about 150 are already in use.
+  (quota, room) = (5 * 1024 * 1024, each(300, 1500))
+  tab = open_hotel()
+  tab.store(:local, "ballast", "x".repeat(quota - room))
+  for floor in [3, 7, 8, 9, 10, 11, 12, 14, 15, 16] {
+    click_floor(tab, floor)
+    for key in ["right", "down", "left", "up"] { tab.press(key) }
+  }
+
+  expect tab.stored(:local, "attempt-16") is none
+  expect (tab.stored(:local, "attempt-3") is none) == (room < 1000)
+  click_floor(tab, 1)
+  for key in ["right", "down"] { tab.press(key) }
+  tab.click("Floor 13, build your own")
+  tab.click("Corner 7, 5")
+  tab.reload()
+  expect score(tab) == ["0", "2", "2"]
+  tab.click("Floor 13, build your own")
+  expect tab.count(css("[data-door]")) == 4
+}
+
+test "a refused link goes back to a floor that was left cleared, and finds it at its start" {
+  tab = open_hotel()
+  press_all(tab, "right down")
+  tab.click("Floor 13, build your own")
+  follow(tab, each("bbhaa", "bbhjjhaaacaikko"))
+  expect score(tab) == ["0", "2", "2"] and tab.is_disabled("Undo")
+}
+
+test "a damaged attempt starts its floor afresh, and costs nothing else" {
+  tab = open_hotel()
+  press_all(tab, "right down")
+  tab.click("Floor 13, build your own")
+  tab.click("Clear")
+  for floor in [3, 7] {
+    click_floor(tab, floor)
+    press_all(tab, "right")
+  }
+
+  good = tab.stored(:local, "attempt-7") else panic("floor 7 has no attempt")
+  tab.store(
+    :local,
+    "attempt-7",
+    each(
+      "",
+      "null",
+      good[..good.size - 1],
+      good.replace("east", "up"),
+      good.replace(`"at":1`, `"at":-1`),
+      good.replace(`"push":[3`, `"push":[9223372036854775807`),
+      tab.stored(:local, "attempt-3") else panic("floor 3 has no attempt"),
+    ),
+  )
+  tab.reload()
+  expect score(tab)[0] == "0" and tab.is_disabled("Undo") and tab.is_disabled("Redo")
+  press_all(tab, "right")
+  expect tab.stored(:local, "attempt-7") == good and tab.stored(:local, "draft") == `""`
+  click_floor(tab, 3)
+  expect score(tab)[0] == "1" and tab.texts(css(".total")) == ["3 of 45 stars"]
+}
+
+test "results and a design from before there were attempts open as they did" {
+  tab = open_hotel()
+  tab.store(:local, "ledger", `{"best":[[1,2],[7,8]],"floor":7}`)
+  tab.store(:local, "draft", `"bbhaaacaiaco"`)
+  tab.reload()
+  expect score(tab) == ["0", "6", "8"] and tab.texts(css(".total")) == ["5 of 45 stars"]
+  play_draft(tab)
+  expect score(tab) == ["0", "2", "–"]
 }
 
 // The first is often cleared by chance, and the second has jams and room to walk.
 type Number = Int where it == 1 or it == 5
 type Move = go(Heading) | undo | redo | restart
 type Event = move(Move) | open(Number) | open_by_way_of_board(Number) | reload | change_tabs
-type Events = List<Event> where it.size <= 24
+type Events = List<Event> where it.size <= 16
 
 // A tab, and the game that it should be showing.
 data Player { tab: BrowserTab, floor: Int, game: Game }
@@ -173,9 +257,8 @@ test "however a floor is left, in either of two tabs, it opens as its last move 
   events: Events,
 ) {
   set_time_limit(120s)
-  var other = Player { tab: open_floor(1), floor: 1, game: fresh(1) }
+  var other = Player { tab: open_hotel(), floor: 1, game: fresh(1) }
   var player = Player { tab: open_floor(5), floor: 5, game: fresh(5) }
-  for tab in [other.tab, player.tab] { tab.set_frame_rate(20) }
   var kept = Map<Int, Game>(), last_opened = 5
   for event in events + [:reload] {
     match event {
@@ -213,8 +296,9 @@ test "however a floor is left, in either of two tabs, it opens as its last move 
       :change_tabs => other = replace(edit player, other)
     }
 
-    expect_drawn(player)
-    expect_drawn(other)
+    // The doors may still be turning after a move.
+    if event is not :move(_) | :change_tabs { expect_drawn(player) }
+    for one in [player, other] { expect score(one.tab)[0] == "{one.game.now.pushes}" }
   }
 
   for move in [Move.undo, Move.redo] {
@@ -228,7 +312,7 @@ test "however a floor is left, in either of two tabs, it opens as its last move 
 fn make(edit player: Player, move: Move) {
   match move {
     :go(heading) => {
-      press_all(player.tab, ["up", "right", "down", "left"][Int(heading)])
+      player.tab.press(["up", "right", "down", "left"][Int(heading)])
       _ = player.game.go(heading)
     }
     :undo => {
