@@ -103,15 +103,36 @@ test "a design that's been undone too far can be brought back" {
   expect place_of(tab, "Madame Jade") == (150.0, 50.0)
 }
 
+fn reload_board(tab: BrowserTab) {
+  tab.reload()
+  tab.click("Floor 13, build your own")
+  wait(1s)
+}
+
+test "Clear can be undone after a reload, and redone after another" {
+  tab = open_drawing_board()
+  tab.click("Clear")
+  reload_board(tab)
+  tab.click("Undo")
+  wait(1s)
+  expect tab.count(css("[data-door]")) == 3
+  expect report(tab) == "This can be cleared, and its par is 3."
+  reload_board(tab)
+  tab.click("Redo")
+  expect tab.count(css("[data-door]")) == 0
+}
+
 test "a draft lasts through a reload, and Undo can't erase another tab's work" {
   tab = open_drawing_board()
   draw_front_door(tab)
   other = open_drawing_board()
   put(other, "Madame Jade", "Cell at column 1, row 2")
   expect tab.is_disabled("Undo")
-  tab.reload()
-  tab.click("Floor 13, build your own")
-  expect place_of(tab, "Madame Jade") == (50.0, 150.0)
+  reload_board(tab)
+  expect place_of(tab, "Madame Jade") == (50.0, 150.0) and tab.is_disabled("Undo")
+  reload_board(other)
+  other.click("Undo")
+  expect place_of(other, "Madame Jade") == (150.0, 50.0) and other.is_disabled("Undo")
 }
 
 test "a design that the concierge gives up on can't be played or shared, until it's made simpler" {
