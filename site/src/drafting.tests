@@ -210,7 +210,9 @@ test "a design can be drawn and undone while there's no room to save it" {
 type Edit = stamp(is_west: Bool) | clear | undo | redo | other_tab(is_heard: Bool) | reload
 type Edits = List<Edit> where it.size <= 12
 
-test "each edit is made to the newest draft, and Undo takes back only this tab's" (edits: Edits) {
+test "each edit is made to the newest draft, and Undo takes back all of this tab's and no more" (
+  edits: Edits,
+) {
   set_time_limit(120s)
   tab = open_drawing_board()
   tab.store(:local, "draft", one_door)
@@ -245,7 +247,7 @@ test "each edit is made to the newest draft, and Undo takes back only this tab's
       }
     }
 
-    if step is :other_tab(_) | :reload {
+    if step is :other_tab(_) {
       past.clear()
       future.clear()
     } else if step is :stamp(_) | :clear and newest != before {
@@ -254,6 +256,10 @@ test "each edit is made to the newest draft, and Undo takes back only this tab's
     }
 
     expect saved_design(tab) == newest
+    if step == :reload {
+      expect tab.is_disabled("Undo") == past.is_empty()
+        and tab.is_disabled("Redo") == future.is_empty()
+    }
   }
 }
 
