@@ -1,6 +1,6 @@
 // The player's own design for the thirteenth floor, and what the concierge makes of it.
+import json { Json }
 import storage
-import extra/undo
 import ./blueprint { Blueprint, Lack, Spot }
 import ./concierge
 import ./floors { Floor }
@@ -13,14 +13,26 @@ const first_draft = "hddffbjfceeaegikeo"
 // Storage puts aside a saved text that isn't one of these, before it saves over it.
 type Code = Text where blueprint.from_code(it) is not none
 
-// The blueprint is kept as its code. Undo would erase another tab's work, so that ends the history.
+const max_undo_steps = 1000
+
+// The way back and forward from the design whose code is `at`. These aren't Codes, since it would
+// take seconds to test a thousand, so each is tested when its turn comes.
+data Steps { at: Text = "", past: List<Text> = [], future: List<Text> = [] }
+Steps is Json
+
+// The blueprint is kept as its code. Undo would erase another tab's work, so that ends the steps.
 // A tab that was frozen hasn't heard of that work, so each edit begins by reading the draft again.
-live saved = storage.slot("draft", Code(first_draft), on.outside_change: @history.clear())
-var history = undo.History<Text>.new()
+live saved = storage.slot("draft", Code(first_draft), on.outside_change: keep(Steps {}))
+
+// Each tab has its own steps. Another may have changed the design while this one wasn't loaded.
+live saved_steps = storage.slot("draft-steps", Steps {}, area: :session)
+var steps = if @saved_steps.value.at == @saved.value { @saved_steps.value } else { Steps {} }
 
 pub live design = blueprint.from_code(@saved.value) else panic("a Code can be read")
-pub live can_undo = @history.can_undo()
-pub live can_redo = @history.can_redo()
+pub live can_undo = next_of(@steps.past) is not none
+pub live can_redo = next_of(@steps.future) is not none
+
+fn next_of(codes: [Text]) -> Code? { Code.of(try codes.last()) }
 
 pub fn stamp(spot: Spot, mark: Mark) {
   @saved.read_again()
@@ -36,20 +48,33 @@ pub fn clear() {
 
 fn save(changed: Blueprint) {
   if changed == @design { return }
-  @history.record(@saved.value)
-  @saved.set(changed.code())
+  var past = @steps.past + [@saved.value]
+  if past.size > max_undo_steps { _ = past.remove(0) }
+  move_to(changed.code(), past, [])
 }
 
 pub fn undo() {
   @saved.read_again()
-  var code = copy @saved.value
-  if @history.undo(edit code) { @saved.set(code) }
+  earlier = next_of(@steps.past) else return
+  move_to(earlier, @steps.past[..@steps.past.size - 1], @steps.future + [@saved.value])
 }
 
 pub fn redo() {
   @saved.read_again()
-  var code = copy @saved.value
-  if @history.redo(edit code) { @saved.set(code) }
+  later = next_of(@steps.future) else return
+  move_to(later, @steps.past + [@saved.value], @steps.future[..@steps.future.size - 1])
+}
+
+fn move_to(code: Code, take past: List<Text>, take future: List<Text>) {
+  @saved.set(code)
+  keep(Steps { at: code, past, future })
+}
+
+fn keep(take steps: Steps) {
+  @steps = steps
+
+  // If there was no room for the design, a reload finds the one before, and needs that one's steps.
+  if not @saved.has_failed { @saved_steps.set(@steps) }
 }
 
 pub type Verdict = pending | lacks(Lack) | hopeless | too_hard | sound(Floor)

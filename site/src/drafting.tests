@@ -135,6 +135,17 @@ test "a draft lasts through a reload, and Undo can't erase another tab's work" {
   expect place_of(other, "Madame Jade") == (150.0, 50.0) and other.is_disabled("Undo")
 }
 
+test "another tab's edit ends the steps, even while this tab is in a lobby or hasn't heard" {
+  tab = open_drawing_board()
+  tab.click("Clear")
+  tab.reload()
+  tab.store(:local, "draft", one_door, is_heard: each(true, false))
+  if each(true, false) { tab.reload() }
+  tab.click("Floor 13, build your own")
+  if tab.is_enabled("Undo") { tab.click("Undo") }
+  expect tab.stored(:local, "draft") == one_door and tab.is_disabled("Undo")
+}
+
 test "a design that the concierge gives up on can't be played or shared, until it's made simpler" {
   set_time_limit(120s)
   tab = open_hotel()
@@ -205,6 +216,40 @@ test "a design can be drawn and undone while there's no room to save it" {
   expect tab.is_visible("Your changes couldn't be saved on this device.")
   tab.click("Undo")
   expect report(tab) == "It needs Madame Jade's elevator."
+}
+
+test "edits that there was no room for don't cost the steps from before them" {
+  tab = open_drawing_board()
+  tab.click("Clear")
+  tab.set_storage_full(true)
+  tab.click("Undo")
+  tab.set_storage_full(false)
+  reload_board(tab)
+  expect tab.count(css("[data-door]")) == 0
+  tab.click("Undo")
+  expect tab.count(css("[data-door]")) == 3
+}
+
+test "a step that's damaged can't be taken, and leaves the design alone" {
+  tab = open_drawing_board()
+  tab.store(:local, "draft", one_door)
+  steps = each("nonsense", `{"at":` + one_door + `,"past":["","zzz"],"future":["bb"]}`)
+  tab.store(:session, "draft-steps", steps)
+  reload_board(tab)
+  expect tab.is_disabled("Undo")
+    and tab.is_disabled("Redo")
+    and tab.stored(:local, "draft") == one_door
+}
+
+test "the board's Undo keeps a thousand steps, through a reload too" {
+  tab = open_drawing_board()
+  tab.store(:local, "draft", one_door)
+  past = [`"oldest"`] + List.filled(999, `"bbb"`)
+  tab.store(:session, "draft-steps", `{"at":` + one_door + `,"past":[` + past.join(",") + `]}`)
+  reload_board(tab)
+  tab.click("Clear")
+  kept = (past[1..] + [one_door]).join(",")
+  expect tab.stored(:session, "draft-steps") == `{"at":"","past":[` + kept + `],"future":[]}`
 }
 
 type Edit = stamp(is_west: Bool) | clear | undo | redo | other_tab(is_heard: Bool) | reload
