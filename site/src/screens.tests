@@ -1,5 +1,6 @@
 // Tests that what the player needs is on the screen, with nothing over it.
 import test_tabs { BoundingBox, BrowserTab, css, wait }
+import ./floors
 import ./steps { click_floor, open_hotel, report, score }
 
 with test_tabs
@@ -18,8 +19,10 @@ fn fits(box: BoundingBox, width: Int, height: Int) -> Bool {
     and box.y + box.height <= F64(height)
 }
 
-fn message_box(tab: BrowserTab, words: Str) -> BoundingBox {
-  tab.bounding_box(css(".toast, .report", showing: words))
+// The buttons that a message lies over.
+fn covered(tab: BrowserTab, words: Str, buttons: Str) -> List<BoundingBox> {
+  messages = tab.bounding_boxes(css(".toast, .report", showing: words))
+  tab.bounding_boxes(buttons).filter(box => messages.any(message => message.overlaps(box)))
 }
 
 const copied = "The link is copied. Whoever opens it can play this floor."
@@ -31,7 +34,7 @@ test "the message after Copy link leaves Play uncovered" {
   wait(1s)
   tab.click("Copy link")
   wait(1s)
-  expect not message_box(tab, copied).overlaps(tab.bounding_box("Play"))
+  expect covered(tab, copied, "Play") == []
 }
 
 test "on a phone held sideways, a jam's loop, its words and the buttons are all on the screen" {
@@ -43,5 +46,46 @@ test "on a phone held sideways, a jam's loop, its words and the buttons are all 
   expect score(tab)[0] == "1" and tab.count(css("[data-door]")) == 8
   for part in ["[data-door]", ".score", ".report", ".loop", ".controls button"] {
     expect tab.bounding_boxes(css(part)).all(box => fits(box, 844, 390))
+  }
+}
+
+// Laptops, a tablet, upright phones and sideways ones.
+const screens = [(1280, 800), (1024, 600), (768, 1024), (390, 800), (844, 390), (667, 375)]
+
+// The places on the board and the arrows in a lobby are buttons too.
+fn expect_nothing_covered(tab: BrowserTab, words: Str) {
+  wait(1s)
+  expect covered(tab, words, css("main :is(button, [role=button])")) == []
+}
+
+test "no message covers a button of the drawing board or of a lobby" {
+  set_time_limit(120s)
+  (width, height) = screens[each(0..screens.size)]
+  tab = open_sized(width, height)
+  tab.click("Floor 13, build your own")
+  wait(1s)
+  for _ in 0..3 { tab.click("Copy link") }
+  expect_nothing_covered(tab, copied)
+  click_floor(tab, 1)
+  tab.visit("/#plan=bbhaa")
+  expect_nothing_covered(tab, "That link is damaged")
+}
+
+test "every floor's lobby, count, words and buttons are on the screen at once, and apart" {
+  set_time_limit(120s)
+  (width, height) = screens[each(0..screens.size)]
+  tab = open_sized(width, height)
+  for floor in floors.all {
+    click_floor(tab, floor.number)
+
+    // A hint takes the most words, but on a hard floor it takes long too.
+    for key in (if floor.par <= 5 { "h" } else { "down right" }).words() { tab.press(key) }
+    wait(200ms)
+    boxes = tab.bounding_boxes(css(".room > svg, .score, .report, .controls button"))
+    expect boxes.size == 7 and boxes.filter(box => not fits(box, width, height)) == []
+    expect every i in 0..boxes.size { not boxes[..i].any(box => box.overlaps(boxes[i])) }
+
+    // A cell is large enough for a finger.
+    expect tab.bounding_boxes(css(".tile"))[0].width >= 36.0
   }
 }
