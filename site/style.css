@@ -47,7 +47,18 @@ h2 { font-family: var(--font-heading); font-size: clamp(1.45rem, 3vw, 2.2rem); f
 .report { min-height: 1.5em; text-align: center; text-wrap: balance; font-size: 1.02rem }
 .controls { display: flex; justify-content: center; gap: .5rem }
 
-@media (max-width: 760px) {
+/* Toasts keep clear of the buttons: below the elevator's panel, or sideways, over the hotel's name. */
+@media (min-width: 761px) {
+  .toasts { --toasts-inset: auto auto 1rem 1rem }
+  .toast { max-width: 17rem }
+}
+
+@media (orientation: landscape) and (max-height: 560px) {
+  .toasts { --toasts-inset: .2rem auto auto .9rem }
+  .toast { max-width: none }
+}
+
+@media (max-width: 760px), (orientation: landscape) and (max-height: 560px) {
   .story, .report { font-size: .92rem }
   .report { min-height: 3em }
   .controls { gap: .35rem }

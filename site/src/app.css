@@ -32,7 +32,7 @@ h1 {
 h1 small { display: flex; align-items: center; gap: .7rem; margin-bottom: .2rem; color: var(--brass); font-size: .8rem }
 h1 small::before, h1 small::after { content: ""; flex: 1; border-top: 3px double var(--brass-dark) }
 
-@media (max-width: 760px) {
+@media (max-width: 760px), (orientation: landscape) and (max-height: 560px) {
   .hotel { grid-template: "marquee" auto "stage" auto "panel" 1fr / minmax(0, 1fr); gap: .9rem; padding: .7rem .9rem 1.5rem }
   .marquee { display: flex; align-items: center; justify-content: space-between }
   h1 { font-size: .95rem; text-align: left }

@@ -51,7 +51,14 @@ pub view DrawingBoard() {
     <div class="paper" tabindex="-1">
       <Sheet design={draft.design} tool={@tool} on.pick={draft.stamp(value, @tool)}/>
     </div>
-    <p class="report" role="status">{describe(@verdict)}</p>
+    // A toast could cover a button, so this line tells of a copied link too.
+    <p class="report" role="status">
+      if links.just_copied == draft.design {
+        "The link is copied. Whoever opens it can play this floor."
+      } else {
+        {describe(@verdict)}
+      }
+    </p>
     <div class="controls">
       <button disabled={not draft.can_undo} on.click={draft.undo()}>
         <Icon name={icons.undo_2}/>"Undo"

@@ -2,7 +2,6 @@
 import browser
 import router
 import widgets/dialog
-import widgets/toasts
 import ./blueprint { Blueprint }
 
 const prefix = "plan="
@@ -28,17 +27,24 @@ pub BrowserCopier is Copier {
   }
 }
 
+// The design whose link was copied in the last few seconds.
+pub var just_copied: Blueprint? = none
+
 var uncopied: Text? = none
 
 pub action share(take design: Blueprint) {
   skip if running
 
   link = "{window.location.origin}{window.location.pathname}#{prefix}{design.code()}"
-  if await Copier.put(link) == :copied {
-    toasts.show("The link is copied. Whoever opens it can play this floor.", kind: :success)
-  } else {
-    @uncopied = link
-  }
+  if await Copier.put(link) == :copied { announce(design) } else { @uncopied = link }
+}
+
+action announce(take design: Blueprint) {
+  restart if running
+
+  @just_copied = design
+  await sleep(5s)
+  @just_copied = none
 }
 
 // The link is in a field, since a keyboard can't select plain text.

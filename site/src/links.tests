@@ -1,6 +1,6 @@
 import test_tabs { becomes_true, css, open_tab, wait }
 import ./helpers { endless_design }
-import ./steps { open_hotel, place_of, press_all, score }
+import ./steps { open_hotel, place_of, press_all, report, score }
 
 with test_tabs
 
@@ -20,6 +20,19 @@ test "a copied link opens the same floor in another browser" {
   wait(1s)
   expect friend.texts(css("h2")) == ["The Missing Floor"] and score(friend) == ["0", "3", "–"]
   expect place_of(friend, "Colonel Sapphire") == (250.0, 350.0)
+}
+
+test "the board says that its link is copied for five seconds, or until the design changes" {
+  tab = open_hotel()
+  tab.click("Floor 13, build your own")
+  wait(1s)
+  tab.click("Copy link")
+  wait(4s)
+  expect report(tab).starts_with("The link is copied.")
+  wait(2s)
+  expect report(tab) == "This can be cleared, and its par is 3."
+  for button in ["Copy link", "Clear"] { tab.click(button) }
+  expect report(tab) == "Start with a door. The floor comes with it."
 }
 
 test "a floor from a link can be cleared, and leaves the player's own draft alone" {

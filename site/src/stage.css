@@ -41,3 +41,19 @@ hgroup { display: grid; gap: 0 }
 @media (max-width: 760px) {
   .stage { grid-template-rows: auto min(100vw, 56dvh) auto auto }
 }
+
+/* On a phone held sideways, the lobby has the height that the marquee leaves, with the rest beside it. */
+@media (orientation: landscape) and (max-height: 560px) {
+  .stage {
+    grid-template: minmax(0, auto) 1fr auto / minmax(0, 1fr) clamp(19rem, 42%, 22rem);
+    gap: .4rem 1rem;
+    height: calc(100dvh - 4.2rem);
+  }
+
+  .room { grid-area: 1 / 1 / -1 }
+  header { column-gap: .5rem; overflow-y: auto }
+  h2 { font-size: 1.2rem }
+  .score div { padding-inline: .5rem }
+  .score dd { font-size: 1.4rem }
+  .report { align-self: center }
+}
