@@ -28,8 +28,12 @@ const habits: List<Command<Order>> = [
 
 var listener = shortcuts.Listener()
 
+fn order_for(edit heard: shortcuts.Listener, event: KeyEvent) -> Order? {
+  heard.press(event, commands + habits)
+}
+
 pub fn press(event: KeyEvent) {
-  order = @listener.press(event, commands + habits) else return
+  order = order_for(edit @listener, event) else return
   match order {
     // A key that's held down walks him up to a wing, but doesn't spend a push on it.
     :go(heading) => if not event.repeat or play.lobby.is_open(play.lobby.bellhop, heading) {
