@@ -1,4 +1,5 @@
 // The keyboard. One list feeds both the keys and the help that describes them.
+import unicode
 import widgets/shortcuts { Command }
 import ./grid { Heading }
 import ./play
@@ -29,7 +30,16 @@ const habits: List<Command<Order>> = [
 var listener = shortcuts.Listener()
 
 fn order_for(edit heard: shortcuts.Listener, event: KeyEvent) -> Order? {
-  heard.press(event, commands + habits)
+  heard.press(KeyEvent { ..event, key: us_letter(event) else event.key }, commands + habits)
+}
+
+// For a key that types a letter that isn't Latin, this is the one in its place on a US keyboard.
+// Some scripts write their vowels as marks, so those count as letters.
+fn us_letter(event: KeyEvent) -> Text? {
+  typed = try event.key.chars.list().first()
+  if not unicode.is_letter(typed) and unicode.mark_category(typed) is none { return none }
+  if unicode.script(typed) is :latin | :common | :inherited { return none }
+  (try event.code.strip_prefix("Key")).lower_ascii()
 }
 
 pub fn press(event: KeyEvent) {

@@ -31,7 +31,7 @@ const latin_layouts = [
   ", a o e ; f p d ' .",                         // Dvorak
   "g u i e j d ı k f ğ",                         // Turkish F
   "é a u i à Dead o c b p",                      // Bépo
-  "ă ə ß đ ỳ ŋ µ \u{301} Process Unidentified",  // Odd keys from others
+  "ă ə ß đ ỳ ŋ ˇ \u{301} Process Unidentified",  // Odd keys from others
 ]
 
 // The modifiers are Shift, Ctrl, Alt and ⌘, and then Caps Lock.
