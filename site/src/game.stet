@@ -191,6 +191,6 @@ pub fn Game.restart(edit self) {
 
 // Undo would go back to `before`, and on through its steps, and there's nothing to redo.
 spec fn is_one_step_on(before: Game, after: Game) -> Bool {
-  forgotten = if before.past.size < max_undo_steps { 0 } else { 1 }
+  forgotten = if before.past.size < 1000 { 0 } else { 1 }
   after.past == before.past[forgotten..] + [before.now] and not after.can_redo()
 }
