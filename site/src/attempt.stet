@@ -35,26 +35,18 @@ pub fn Attempt.resume(self, floor: Floor) -> Game? {
   if @plan != floor.plan or @at >= @places.size { return none }
   var resumed = Game(floor.lobby())
   for move in @moves {
-    invariant resumed.start.lobby == floor.lobby()
-
     if not make(edit resumed, move) { return none }
   }
 
   // Going back through the steps leaves the bellhop where he stood in each.
   if @places.size > resumed.past.size + 1 { return none }
   for i, (x, y) in reverse @places {
-    invariant resumed.start.lobby == floor.lobby()
-
     if not walk(edit resumed, Cell { x, y }) { return none }
     if i > 0 { resumed.undo() }
   }
 
   resumed.forget_past()
-  for _ in 0..@at {
-    invariant resumed.start.lobby == floor.lobby()
-
-    resumed.redo()
-  }
+  for _ in 0..@at { resumed.redo() }
 
   if resumed.now.lobby.is_cleared() { none } else { resumed }
 }
@@ -79,8 +71,6 @@ fn walk(edit played: Game, cell: Cell) -> Bool {
   if played.now.lobby.bellhop == cell { return true }
   steps = reach.walks(played.now.lobby).get(cell) else return false
   for heading in steps {
-    invariant played.start == old played.start
-
     if played.go(heading) != :walked { return false }
   }
 

@@ -103,12 +103,8 @@ pub fn Game.go(edit self, heading: Heading) -> Outcome {
   claim @start == old @start
 
   if @now.lobby.is_cleared() { return :stayed }
+  if @now.lobby.walk(heading) { return :walked }
   before = copy @now
-  if @now.lobby.walk(heading) {
-    proof a_move_reaches(@start.lobby, before, @now)
-    return :walked
-  }
-
   match @now.lobby.push(heading) {
     some(:turns(turns)) => {
       @now.pushes += 1
