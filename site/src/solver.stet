@@ -44,11 +44,46 @@ pub spec fn needs_at_least(start: Lobby, pushes: Int) -> Bool {
   }
 }
 
+// One step or one push takes one lobby to the other.
+pub spec fn is_move(before: Lobby, after: Lobby) -> Bool {
+  any heading: Heading {
+    is_step(before, heading, after) or pushes_to(before, heading, after)
+  }
+}
+
+// A play that keeps no count, so that there's always room for another push at its front.
+pub spec data Ramble { lobbies: List<Lobby> }
+
+pub spec fn is_ramble(start: Lobby, lobbies: [Lobby]) -> Bool {
+  lobbies.first() == start and every i in 1..lobbies.size { is_move(lobbies[i - 1], lobbies[i]) }
+}
+
 pub spec fn cannot_be_cleared(start: Lobby) -> Bool {
-  every play: Play {
-    if is_play(start, play.positions) {
-      every now in play.positions { not now.lobby.is_cleared() }
+  every ramble: Ramble {
+    if is_ramble(start, ramble.lobbies) {
+      every now in ramble.lobbies { not now.is_cleared() }
     }
+  }
+}
+
+// The same, in the game's terms.
+pub proof fn no_play_clears_it(start: Lobby, positions: [Position]) {
+  require cannot_be_cleared(start) and is_play(start, positions)
+  claim every now in positions { not now.lobby.is_cleared() }
+
+  no_ramble_clears_it(start, positions.map(now => now.lobby))
+}
+
+pub proof fn a_move_stays_hopeless(before: Lobby, after: Lobby) {
+  require cannot_be_cleared(before) and is_move(before, after)
+  claim cannot_be_cleared(after)
+
+  prove every ramble: Ramble {
+    if is_ramble(after, ramble.lobbies) {
+      every now in ramble.lobbies { not now.is_cleared() }
+    }
+  } by {
+    no_ramble_clears_it(before, [before] + ramble.lobbies)
   }
 }
 

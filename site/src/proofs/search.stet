@@ -195,6 +195,88 @@ proof fn a_play_stays_covered(
   }
 }
 
+// The player could have got here by walking about in some node's lobby.
+spec fn is_among(found: [Node], now: Lobby) -> Bool {
+  any node in found {
+    look_alike(node.lobby, now) and can_reach(node.lobby, now.bellhop)
+  }
+}
+
+proof fn a_twin_is_among(found: [Node], now: Lobby, pushes: Int) {
+  require has_twin(found, now, pushes)
+  claim is_among(found, now)
+}
+
+// Once the search is done with every node, no move leads away from them.
+proof fn a_move_stays_among(found: [Node], before: Lobby, after: Lobby) {
+  require every node in found { is_expanded(found, node) }
+  require is_among(found, before) and is_move(before, after)
+  claim is_among(found, after)
+
+  prove every node in found {
+    every heading: Heading {
+      if look_alike(node.lobby, before)
+          and can_reach(node.lobby, before.bellhop)
+          and is_step(before, heading, after) {
+        look_alike(node.lobby, after) and can_reach(node.lobby, after.bellhop)
+      }
+    }
+  } by {
+    prove lobby.can_step(node.lobby, before.bellhop, heading)
+    reach.a_step_reaches(node.lobby, before.bellhop, heading)
+  }
+
+  prove every node in found {
+    every heading: Heading {
+      if look_alike(node.lobby, before)
+          and can_reach(node.lobby, before.bellhop)
+          and pushes_to(before, heading, after) {
+        is_among(found, after)
+      }
+    }
+  } by {
+    prove could_follow(node.lobby, Push { from: before.bellhop, heading }, after)
+    a_twin_is_among(found, after, node.route.size + 1)
+  }
+}
+
+proof fn a_ramble_stays_among(start: Lobby, found: [Node], lobbies: [Lobby], at: Int) {
+  require are_reached(start, found) and are_expanded(start, found, found.size)
+  require is_ramble(start, lobbies) and 0 <= at < lobbies.size
+  claim is_among(found, lobbies[at])
+
+  if at == 0 {
+    a_twin_is_among(found, start, 0)
+  } else {
+    a_ramble_stays_among(start, found, lobbies, at - 1)
+    a_move_stays_among(found, lobbies[at - 1], lobbies[at])
+  }
+}
+
+proof fn nothing_is_missed(start: Lobby, found: [Node]) {
+  require are_reached(start, found) and are_expanded(start, found, found.size)
+  claim cannot_be_cleared(start)
+
+  prove every ramble: Ramble {
+    every at in 0..ramble.lobbies.size {
+      if is_ramble(start, ramble.lobbies) { is_among(found, ramble.lobbies[at]) }
+    }
+  } by {
+    a_ramble_stays_among(start, found, ramble.lobbies, at)
+  }
+
+  prove every node in found {
+    every now: Lobby {
+      if look_alike(node.lobby, now) and now.is_cleared() { node.lobby.is_cleared() }
+    }
+  }
+}
+
+proof fn no_ramble_clears_it(start: Lobby, lobbies: [Lobby]) {
+  require cannot_be_cleared(start) and is_ramble(start, lobbies)
+  claim every now in lobbies { not now.is_cleared() }
+}
+
 // No node is cleared, so a play that clears the lobby has gone beyond the first one that's waiting.
 proof fn nothing_nearer_is_missed(start: Lobby, found: [Node], done: Int) {
   require 0 <= done <= found.size
@@ -206,6 +288,8 @@ proof fn nothing_nearer_is_missed(start: Lobby, found: [Node], done: Int) {
   claim if done < found.size and not start.is_cleared() {
     needs_at_least(start, found[done].route.size + 1)
   }
+
+  if done == found.size { nothing_is_missed(start, found) }
 
   prove every play: Play {
     every at in 0..play.positions.size {
