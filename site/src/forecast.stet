@@ -2,7 +2,7 @@
 import ./chain { Jam, Turn }
 import ./grid { Cell, Corner, Spin }
 import ./lobby { Lobby, Party }
-import ./reach { Push }
+import ./reach { Push, can_reach }
 
 pub data Hop { to: Cell, spin: Spin }
 
@@ -50,4 +50,36 @@ fn hops(lobby: Lobby, from: Cell, turns: [Turn]) -> List<Hop> {
   }
 
   found
+}
+
+// Two chains of strikes from the door that he'd lean on drive one door both ways.
+pub spec fn jams(lobby: Lobby, push: Push) -> Bool {
+  lobby.turn_by(push.from, push.heading) is some(turn)
+    and any jam: Jam { chain.is_jam(lobby.doors, jam) and jam.one[0] == turn }
+}
+
+pub fn would_jam(lobby: Lobby, push: Push) -> Bool {
+  claim result == jams(lobby, push)
+
+  turn = lobby.turn_by(push.from, push.heading) else return false
+  :turns(turns) = chain.react(lobby.doors, turn) else return true
+  prove every jam: Jam { not (chain.is_jam(lobby.doors, jam) and jam.one[0] == turn) } by {
+    if chain.is_jam(lobby.doors, jam) and jam.one[0] == turn {
+      chain.jams_are_unavoidable(lobby.doors, turn, turns, jam)
+    }
+  }
+
+  false
+}
+
+pub spec fn every_push_jams(lobby: Lobby) -> Bool {
+  every push: Push {
+    if can_reach(lobby, push.from) and reach.has_a_wing(lobby, push) { jams(lobby, push) }
+  }
+}
+
+pub fn is_stuck(lobby: Lobby) -> Bool {
+  claim result == every_push_jams(lobby)
+
+  reach.pushes(lobby).all(push => would_jam(lobby, push))
 }
