@@ -1,5 +1,6 @@
 import test_tabs { becomes_true, css, wait }
 import ./floors
+import ./helpers { trap }
 import ./steps { click_push, open_floor, open_hotel, press_all, report, score }
 
 with test_tabs
@@ -57,9 +58,6 @@ test "a jam's report goes with its marks, and the hint's words come back" {
   press_all(tab, "left")
   expect report(tab).starts_with("Push A counterclockwise") and tab.count(css(".loop")) == 0
 }
-
-// This design's par is 2, but one wrong push leaves more positions than the concierge will look at.
-const trap = "/#plan=bbbdddldgbfbffcjfdbjcfjdecikckaeakeqggoaipakj"
 
 test "a concierge who gives up says so, marks no arrow, and can help again after Undo" {
   set_time_limit(120s)

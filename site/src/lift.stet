@@ -20,7 +20,7 @@ pub fn go_to(floor: Floor) {
 }
 
 pub fn go_to_drawing_board() {
-  play.settle()
+  play.leave()
   arrive(:drawing_board)
 }
 

@@ -13,6 +13,9 @@ import ./words
 pub var floor = floors.numbered(progress.ledger.floor) else floors.all[0]
 pub var game = cloakroom.collect(@floor)
 
+// This goes up whenever the position changes by more than a walk.
+pub var changes = 0
+
 // What the last move did, in words.
 var report = ""
 
@@ -69,6 +72,7 @@ pub fn open(chosen: Floor, is_on_screen: Bool = false) {
   if not is_on_screen {
     @floor = chosen
     @game = cloakroom.collect(chosen)
+    leave_position()
   } else if @lobby.is_cleared() {
     restart()
   }
@@ -93,7 +97,7 @@ fn make_move(heading: Heading) -> List<Beat> {
 
   @aimed = none
   @jam = if outcome is :jammed(found) { found } else { none }
-  if outcome is :pushed(_) { drop_hint() }
+  if outcome is :pushed(_) { leave_position() }
   @report = words.outcome_report(outcome, before, @lobby)
   beats_of(before, heading, outcome)
 }
@@ -160,25 +164,36 @@ pub fn undo() {
   if not @game.can_undo() { return }
   @game.undo()
   save()
-  settle()
+  leave()
 }
 
 pub fn redo() {
   if not @game.can_redo() { return }
   @game.redo()
   save()
-  settle()
+  leave()
 }
 
 pub fn restart() {
   if not @game.can_restart() { return }
   @game.restart()
   save()
+  leave()
+}
+
+fn leave_position() {
+  @changes += 1
+  drop_hint()
+}
+
+// Leaves the position at once, for another or for some other part of the hotel.
+pub fn leave() {
+  leave_position()
   settle()
 }
 
 // Forgets what was being shown about the position before.
-pub fn settle() {
+fn settle() {
   @report = ""
   @jam = none
   @aimed = none

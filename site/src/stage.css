@@ -1,6 +1,9 @@
 .stage {
+  /* The notice's row and its gap come out of the lobby's height, so they push nothing off a screen. */
+  --notice: 2.25rem;
+  --taken: calc(var(--notice) + .6rem);
   display: grid;
-  grid-template: auto minmax(16rem, 1fr) auto auto / minmax(0, 1fr);
+  grid-template: auto minmax(calc(16rem - var(--taken)), 1fr) var(--notice) auto auto / minmax(0, 1fr);
   gap: .6rem;
   min-height: 0;
 }
@@ -38,14 +41,22 @@ hgroup { display: grid; gap: 0 }
 
 .report.jammed { color: #ffab9e }
 
+.way-out { display: flex; align-items: center; justify-content: center; gap: .8rem }
+.notice { color: #ffd166; font-weight: 600; line-height: 1.25 }
+
+@media (max-width: 760px), (orientation: landscape) and (max-height: 560px) {
+  .stage { --notice: 2.75rem }
+  .notice { font-size: .92rem }
+}
+
 @media (max-width: 760px) {
-  .stage { grid-template-rows: auto min(100vw, 56dvh) auto auto }
+  .stage { grid-template-rows: auto calc(min(100vw, 56dvh) - var(--taken)) var(--notice) auto auto }
 }
 
 /* On a phone held sideways, the lobby has the height that the marquee leaves, with the rest beside it. */
 @media (orientation: landscape) and (max-height: 560px) {
   .stage {
-    grid-template: minmax(0, auto) 1fr auto / minmax(0, 1fr) clamp(19rem, 42%, 22rem);
+    grid-template: minmax(0, auto) var(--notice) 1fr auto / minmax(0, 1fr) clamp(19rem, 42%, 22rem);
     gap: .4rem 1rem;
     height: calc(100dvh - 4.2rem);
   }

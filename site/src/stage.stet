@@ -5,10 +5,12 @@ import ./handles { Handles }
 import ./layout
 import ./ending { Ending }
 import ./forecast
+import ./lookout
 import ./marks
 import ./play
 import ./progress
 import ./scene
+import ./words
 
 pub view Stage() {
   <section class="stage">
@@ -24,6 +26,7 @@ pub view Stage() {
       <Room/>
       if play.lobby.is_cleared() and play.reel.is_idle() { <Ending/> }
     </div>
+    <Warning/>
     <p class="report" class.jammed={play.is_reporting_jam} role="status">{play.caption}</p>
     <Controls/>
   </section>
@@ -79,6 +82,16 @@ view Room() {
       />
     }
   </svg>
+}
+
+// The row and its status are always there, so the lobby never moves, and a screen reader hears the
+// notice just when its wording changes.
+view Warning() {
+  <div class="way-out">
+    <p class="notice" role="status">
+      if lookout.notice is some(notice) { {words.dead_end_report(notice)} }
+    </p>
+  </div>
 }
 
 view Controls() {

@@ -57,3 +57,8 @@ pub fn hold_key(tab: BrowserTab, control: Str, key: Str) {
   for _ in 0..3 { tab.key_repeat(key) }
   tab.key_up(key)
 }
+
+pub const jams_notice = "Dead end: every push from here jams."
+pub const hopeless_notice = "Dead end: this can't be cleared any more."
+
+pub fn notice(tab: BrowserTab) -> Text { tab.texts(css(".notice[role=status]")).join("") }

@@ -1,5 +1,6 @@
 // What the page calls things.
 import ./chain { Jam, Turn }
+import ./dead_end { Notice }
 import ./game { Outcome }
 import ./grid { Cell }
 import ./lobby { Load, Lobby, Party }
@@ -80,4 +81,9 @@ pub fn hint_report(answer: Answer?, lobby: Lobby) -> Text {
       "Push {door_letter(turn.door)} {turn.spin.name} at the green arrow. You can finish in {route.size.with_noun("push", "pushes")}."
     }
   }
+}
+
+pub table dead_end_report(notice: Notice) -> Str {
+  :every_push_jams => "Dead end: every push from here jams."
+  :hopeless        => "Dead end: this can't be cleared any more."
 }

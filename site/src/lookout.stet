@@ -1,0 +1,26 @@
+// Has the concierge check each position unasked. It only ever reads the game.
+import ./dead_end { DeadEnd, Notice }
+import ./lift
+import ./play
+
+live is_watching = lift.screen == :lobby
+
+var known: DeadEnd? = none
+
+pub live notice: Notice? = @known?.notice(play.lobby)
+
+task check {
+  restart on @is_watching, play.changes
+
+  claim never uses Storage
+
+  was_showing = @known is not none
+  @known = if @is_watching { @known?.follow_to(play.lobby) } else { none }
+  if not @is_watching or @known is not none { return }
+
+  // The move is drawn first. But a notice that's still true after Undo shouldn't blink.
+  if not was_showing { _ = await Window.next_frame() }
+  found = await dead_end.find(play.lobby)
+  await until play.is_calm
+  @known = found
+}
