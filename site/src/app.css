@@ -39,3 +39,8 @@ h1 small::before, h1 small::after { content: ""; flex: 1; border-top: 3px double
   h1 small { display: inline; color: inherit; font-size: inherit }
   h1 small::before, h1 small::after { content: none }
 }
+
+/* The name keeps to two lines beside the switches. */
+@media (max-width: 370px) {
+  h1 { font-size: .8rem; letter-spacing: .06em }
+}

@@ -7,6 +7,7 @@ import ./help { Help }
 import ./keys
 import ./lift
 import ./links { BrowserCopier, Copier }
+import ./lookout
 import ./sound { BrowserSpeaker, Speaker }
 import ./stage { Stage }
 
@@ -27,6 +28,15 @@ view Page() {
           on.click={sound.toggle()}
         >
           <Icon name={if sound.is_on { icons.volume_2 } else { icons.volume_x }}/>
+        </button>
+        <button
+          class="icon"
+          aria-label="Warnings"
+          title="Warnings"
+          aria-pressed={lookout.is_on}
+          on.click={lookout.toggle()}
+        >
+          <Icon name={if lookout.is_on { icons.shield_alert } else { icons.shield_off }}/>
         </button>
       </div>
     </header>

@@ -1,9 +1,15 @@
 // Has the concierge check each position unasked. It only ever reads the game.
+import storage
 import ./dead_end { DeadEnd, Notice }
 import ./lift
 import ./play
 
-live is_watching = lift.screen == :lobby
+live setting = storage.slot("warnings", true)
+pub live is_on = @setting.value
+
+pub fn toggle() { @setting.set(not @is_on) }
+
+live is_watching = @is_on and lift.screen == :lobby
 
 var known: DeadEnd? = none
 

@@ -114,6 +114,35 @@ test "a cleared floor has no notice, though every push there jams" {
   expect tab.is_visible("Cleared in 1 push. It can't be done in fewer.")
 }
 
+test "Warnings start on, are remembered, and check the position when they're turned back on" {
+  tab = open_floor(11)
+  expect tab.attribute("Warnings", "aria-pressed") == "true"
+  tab.click("Warnings")
+  tab.reload()
+  expect tab.attribute("Warnings", "aria-pressed") == "false"
+  always(
+    () => notice(tab) == "",
+    () => {
+      press_all(tab, "down")
+      press_all(tab, "h")
+    },
+  )
+  expect report(tab) == "This can't be cleared any more. Undo, or restart."
+  tab.click("Warnings")
+  expect becomes_true(1s, () => notice(tab) == jams_notice) and score(tab)[0] == "1"
+}
+
+test "turning Warnings off, in this tab or another, takes the notice away or keeps it from coming" {
+  tab = open_floor(11)
+  other = if each(true, false) { tab } else { open_hotel() }
+  tab.press("down")
+  wait(each(100ms, 4s))
+  other.click("Warnings")
+  always(() => notice(tab) == "", () => wait(4s))
+  other.click("Warnings")
+  expect becomes_true(1s, () => notice(tab) == jams_notice)
+}
+
 test "there's no notice where the concierge gives up" {
   set_time_limit(120s)
   tab = open_hotel(address: trap)
