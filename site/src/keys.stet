@@ -2,9 +2,10 @@
 import unicode
 import widgets/shortcuts { Command }
 import ./grid { Heading }
+import ./lookout
 import ./play
 
-pub type Order = go(Heading) | undo | redo | restart | hint
+pub type Order = go(Heading) | undo | redo | restart | hint | way_back
 
 pub const commands: List<Command<Order>> = [
   Command { id: :go(:north), label: "Walk or push north", keys: "up" },
@@ -15,6 +16,7 @@ pub const commands: List<Command<Order>> = [
   Command { id: :redo, label: "Redo", keys: "y" },
   Command { id: :restart, label: "Restart", keys: "r" },
   Command { id: :hint, label: "Ask for a hint", keys: "h" },
+  Command { id: :way_back, label: "Way back", keys: "b" },
 ]
 
 // The keys that people try out of habit work too.
@@ -53,5 +55,6 @@ pub fn press(event: KeyEvent) {
     :redo => play.redo()
     :restart => play.restart()
     :hint => play.ask_for_hint()
+    :way_back => if lookout.offers_way_back { play.go_back() }
   }
 }

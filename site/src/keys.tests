@@ -10,27 +10,29 @@ test "a Russian layout's keys go by their place, and a German one's by their let
   expect order_of(KeyEvent { key: "z", code: "KeyY" }) == :undo
   expect order_of(KeyEvent { key: "в", code: "KeyD" }) == :go(:east)
   expect order_of(KeyEvent { key: "я", code: "KeyZ" }) == :undo
+  expect order_of(KeyEvent { key: "и", code: "KeyB" }) == :way_back
+  expect order_of(KeyEvent { key: "b", code: "KeyN" }) == :way_back
 }
 
 // What each layout types in the places of a US keyboard's letters.
-const places = "wasdzyrhqe"
+const places = "wasdzyrhqeb"
 
 const other_scripts = [
-  "ц ф ы в я н к р й у",            // Russian
-  "ς α σ δ ζ υ ρ η ; ε",            // Greek
-  "ص ش س ي ئ غ ق ا ض ث",            // Arabic
-  "ㅈ ㅁ ㄴ ㅇ ㅋ ㅛ ㄱ ㅗ ㅂ ㄷ",  // Korean
+  "ц ф ы в я н к р й у и",             // Russian
+  "ς α σ δ ζ υ ρ η ; ε β",             // Greek
+  "ص ش س ي ئ غ ق ا ض ث لا",            // Arabic
+  "ㅈ ㅁ ㄴ ㅇ ㅋ ㅛ ㄱ ㅗ ㅂ ㄷ ㅠ",  // Korean
   // Thai and Hindi write some of their letters as marks.
-  "ไ ฟ ห ก ผ \u{e31} พ \u{e49} ๆ ำ",
-  "\u{948} \u{94b} \u{947} \u{94d} \u{946} ब \u{940} प \u{94c} \u{93e}",
+  "ไ ฟ ห ก ผ \u{e31} พ \u{e49} ๆ ำ \u{e34}",
+  "\u{948} \u{94b} \u{947} \u{94d} \u{946} ब \u{940} प \u{94c} \u{93e} व",
 ]
 
 const latin_layouts = [
-  "w a s d y z r h q e",                         // German
-  "z q s d w y r h a e",                         // French
-  ", a o e ; f p d ' .",                         // Dvorak
-  "g u i e j d ı k f ğ",                         // Turkish F
-  "é a u i à Dead o c b p",                      // Bépo
+  "w a s d y z r h q e b",                       // German
+  "z q s d w y r h a e b",                       // French
+  ", a o e ; f p d ' . x",                       // Dvorak
+  "g u i e j d ı k f ğ ç",                       // Turkish F
+  "é a u i à Dead o c b p k",                    // Bépo
   "ă ə ß đ ỳ ŋ ˇ \u{301} Process Unidentified",  // Odd keys from others
 ]
 

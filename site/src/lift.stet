@@ -41,6 +41,7 @@ task follow_link {
   code = links.code else return
   design = blueprint.from_link(code)
     else return refuse("That link is damaged, so its floor can't be opened.")
+  play.leave()
   @screen = :waiting_room
   verdict = await draft.inspect(
     design,

@@ -15,6 +15,8 @@ var known: DeadEnd? = none
 
 pub live notice: Notice? = @known?.notice(play.lobby)
 
+pub live offers_way_back = @notice is not none or play.is_stumped
+
 task check {
   restart on @is_watching, play.changes
 

@@ -8,6 +8,7 @@ import ./progress
 import ./reach { Push }
 import ./reel { Beat, Reel, beats_of }
 import ./sound
+import ./way_back
 import ./words
 
 pub var floor = floors.numbered(progress.ledger.floor) else floors.all[0]
@@ -22,7 +23,15 @@ var report = ""
 // What the concierge said. It stays good while the bellhop only walks.
 var advice = ""
 
-pub live caption = if @report.is_empty() { @advice } else { @report }
+const thinking = "The concierge is thinking…"
+
+pub live caption: Text = if not @report.is_empty() {
+  @report
+} else if go_back.running {
+  thinking
+} else {
+  @advice
+}
 
 // The jam that the last push ran into, which stays marked until the next move.
 pub var jam: Jam? = none
@@ -35,6 +44,9 @@ pub var aimed: Push? = none
 
 // The next push of a shortest solution, once it has been asked for.
 pub var hint: Push? = none
+
+// A hint has found no way from this position.
+pub var is_stumped = false
 
 pub var reel = Reel()
 
@@ -143,9 +155,10 @@ pub action ask_for_hint() {
   skip if running
 
   if @lobby.is_cleared() { return }
-  advise("The concierge is thinking…")
+  advise(thinking)
   answer = await concierge.think(@lobby)
   @hint = if answer is some(:route(route)) { route.first() } else { none }
+  if answer is not some(:route(_)) { @is_stumped = true }
   advise(words.hint_report(answer, @lobby))
 }
 
@@ -181,8 +194,27 @@ pub fn restart() {
   leave()
 }
 
+// Whatever would change Undo's steps stops this first.
+pub action go_back() {
+  skip if running
+
+  @report = ""
+  count = await way_back.count_steps(@game.past)
+  if count is some(undos) {
+    for _ in 0..undos { @game.undo() }
+    save()
+    leave()
+  } else {
+    restart()
+  }
+
+  @report = words.way_back_report(count)
+}
+
 fn leave_position() {
   @changes += 1
+  @is_stumped = false
+  go_back.stop()
   drop_hint()
 }
 

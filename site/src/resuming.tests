@@ -5,15 +5,11 @@ import ./game { Game }
 import ./grid { Heading }
 import ./layout
 import ./words
-import ./steps { angle_of, click_floor, open_floor, open_hotel, place_of, press_all, report, score }
+import ./steps {
+  angle_of, bellhop, click_floor, open_floor, open_hotel, place_of, press_all, report, score,
+}
 
 with test_tabs
-
-// His column and row, which count from 1.
-fn bellhop(tab: BrowserTab) -> (F64, F64) {
-  (x, y) = place_of(tab, "The bellhop")
-  ((x + 50.0) / 100.0, (y + 50.0) / 100.0)
-}
 
 fn follow(tab: BrowserTab, code: Str) {
   tab.visit("/#plan={code}")

@@ -41,7 +41,8 @@ hgroup { display: grid; gap: 0 }
 
 .report.jammed { color: #ffab9e }
 
-.way-out { display: flex; align-items: center; justify-content: center; gap: .8rem }
+.way-out { display: flex; align-items: center; justify-content: center; gap: .8rem; outline: none }
+.way-out button { flex: none; height: 100% }
 .notice { color: #ffd166; font-weight: 600; line-height: 1.25 }
 
 @media (max-width: 760px), (orientation: landscape) and (max-height: 560px) {

@@ -87,10 +87,13 @@ view Room() {
 // The row and its status are always there, so the lobby never moves, and a screen reader hears the
 // notice just when its wording changes.
 view Warning() {
-  <div class="way-out">
+  <div class="way-out" tabindex="-1">
     <p class="notice" role="status">
       if lookout.notice is some(notice) { {words.dead_end_report(notice)} }
     </p>
+    if lookout.offers_way_back {
+      <button on.click={play.go_back()}><Icon name={icons.rewind}/>"Way back"</button>
+    }
   </div>
 }
 

@@ -41,6 +41,12 @@ pub fn place_of(tab: BrowserTab, name: Str) -> (F64, F64) {
   (x.to_float() else panic("x isn't a number"), y.to_float() else panic("y isn't a number"))
 }
 
+// His column and row, which count from 1.
+pub fn bellhop(tab: BrowserTab) -> (F64, F64) {
+  (x, y) = place_of(tab, "The bellhop")
+  ((x + 50.0) / 100.0, (y + 50.0) / 100.0)
+}
+
 pub fn angle_of(tab: BrowserTab, door: Str) -> F64 {
   transform =
     tab.attribute(css("[data-door={door}] .wings"), "transform") else panic("it has no transform")

@@ -87,3 +87,8 @@ pub table dead_end_report(notice: Notice) -> Str {
   :every_push_jams => "Dead end: every push from here jams."
   :hopeless        => "Dead end: this can't be cleared any more."
 }
+
+pub fn way_back_report(undos: Int?) -> Text {
+  count = undos else return "Back at the start."
+  "Took back {count.with_noun("push", "pushes")}. It can be cleared from here."
+}
