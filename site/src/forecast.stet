@@ -3,6 +3,9 @@ import ./chain { Jam, Turn }
 import ./grid { Cell, Corner, Spin }
 import ./lobby { Lobby, Party }
 import ./reach { Push, can_reach }
+import ./solver
+
+part proofs/forecast
 
 pub data Hop { to: Cell, spin: Spin }
 
@@ -82,4 +85,25 @@ pub fn is_stuck(lobby: Lobby) -> Bool {
   claim result == every_push_jams(lobby)
 
   reach.pushes(lobby).all(push => would_jam(lobby, push))
+}
+
+// What the player is warned of before a push.
+pub type Risk = jam | every_push_jams_after
+
+pub fn risk_of(lobby: Lobby, push: Push) -> Risk? {
+  claim (result == :jam) == jams(lobby, push)
+  claim if result == :every_push_jams_after {
+    any after: Lobby {
+      solver.is_walk_and_push(lobby, push, after)
+        and every_push_jams(after)
+        and solver.cannot_be_cleared(after)
+    }
+  }
+
+  if would_jam(lobby, push) { return :jam }
+  var after = copy lobby
+  if reach.make_push(edit after, push) is not some(:turns(_)) { return none }
+  if after.is_cleared() or not is_stuck(after) { return none }
+  proof being_stuck_is_hopeless(after)
+  :every_push_jams_after
 }

@@ -22,6 +22,22 @@ test "a forecast comes true" (floor: FloorIndex, choices: [u8]) {
   }
 }
 
+// The claims say that a warning is true, and this says that none is left out.
+test "a push is warned of just when it jams, or leaves only jams on a floor that isn't cleared" (
+  floor: FloorIndex,
+  choices: [u8],
+) {
+  var lobby = floors.all[floor].lobby()
+  for choice in choices {
+    pushes = reach.pushes(lobby)
+    push = pushes[Int(choice) % pushes.size]
+    risk = risk_of(lobby, push)
+    expect (risk == :jam) == (reach.make_push(edit lobby, push) is some(:jam(_)))
+    is_trapped = reach.pushes(lobby).all(next => of(lobby, next) is some(:jam(_)))
+    expect risk == :jam or (risk is not none) == (is_trapped and not lobby.is_cleared())
+  }
+}
+
 fn end_of(trails: [Trail], from: Cell) -> Cell {
   trail = trails.first_where(trail => trail.from == from) else return from
   trail.hops[trail.hops.size - 1].to

@@ -9,6 +9,8 @@
   transform-origin: 0 -40px;
 }
 
+.jamming .arrow { fill: var(--alarm) }
+
 .muted-arrow .arrow { scale: .7; opacity: .55 }
 .handle:hover .arrow, .handle:focus-visible .arrow { scale: 1.45; opacity: 1 }
 .handle:focus-visible .target { fill: rgb(255 157 28 / .3); stroke: var(--ink); stroke-width: 2 }

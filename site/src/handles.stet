@@ -1,8 +1,14 @@
 // The arrows on the wings that the bellhop can reach. Each one is a button that makes its push.
+import ./forecast
 import ./layout
 import ./lobby { Lobby }
 import ./reach { Push }
 import ./words
+
+const arrow = "M0 -50L14 -32L0 -36L-14 -32Z"
+
+// One whose push would jam has run into a bar.
+const barred_arrow = "M-16 -48H16V-40H2L11 -26H-11L-2 -40H-16Z"
 
 // They're muted while there are marks to read. Their keys are prevented, or else the one that
 // clears a floor with reduced motion would go on to press the ending's button.
@@ -13,6 +19,7 @@ pub view Handles(
   lobby: Lobby,
   hint: Push?,
   is_muted: Bool,
+  warns: Bool,
   on.push: Push,
   on.aim: Push,
   on.leave: Push,
@@ -23,13 +30,16 @@ pub view Handles(
     turn = lobby.turn_by(push.from, push.heading) else panic("an arrow is on a wing")
     is_shared =
       @pushes.has(Push { from: push.from.next(push.heading), heading: push.heading.reversed() })
+    risk = if warns { forecast.risk_of(lobby, push) } else { none }
     <g
       class="handle"
+      class.jamming={risk == :jam}
       class.muted-arrow={is_muted}
       class.hinted={hint == push}
       role="button"
       tabindex="0"
       aria-label={words.push_name(push, turn)}
+      aria-description={risk.map(words.risk_report)}
       transform="{layout.center_of(push.from).translation()} rotate({layout.degrees_of(push.heading)})"
       on.click={on.push(push)}
       on.pointermove={on.aim(push)}
@@ -52,7 +62,7 @@ pub view Handles(
         }
       />
       if hint == push { <circle class="beacon" cy="-40" r="24"/> }
-      <path class="arrow" d="M0 -50L14 -32L0 -36L-14 -32Z"/>
+      <path class="arrow" d={if risk == :jam { barred_arrow } else { arrow }}/>
     </g>
   }
 }

@@ -1,7 +1,8 @@
 // Where the bellhop can get to without a push, and what he can push from there.
 import ./chain { Reaction }
 import ./grid { Cell, Heading }
-import ./lobby { Lobby, can_step, is_floor }
+import ./lobby { Lobby, can_step, is_floor, only_bellhop_moved }
+import ./solver
 
 part proofs/reach
 
@@ -104,6 +105,16 @@ pub spec fn has_a_wing(lobby: Lobby, push: Push) -> Bool {
 
 // Walks there and pushes. The result is none if he can't get there, or finds no wing.
 pub fn make_push(edit lobby: Lobby, push: Push) -> Reaction? {
-  for heading in try walks(lobby).get(push.from) { _ = lobby.walk(heading) }
+  claim if result is some(:turns(_)) { solver.is_walk_and_push(old lobby, push, lobby) }
+
+  steps = try walks(lobby).get(push.from)
+  for at, heading in steps {
+    invariant only_bellhop_moved(old lobby, lobby)
+    invariant if walk_end(old lobby, steps[..at]) is some(cell) { lobby.bellhop == cell }
+
+    prove steps[..at + 1][..at] == steps[..at]
+    _ = lobby.walk(heading)
+  }
+
   lobby.push(push.heading)
 }

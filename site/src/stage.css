@@ -41,9 +41,22 @@ hgroup { display: grid; gap: 0 }
 
 .report.jammed { color: #ffab9e }
 
-.way-out { display: flex; align-items: center; justify-content: center; gap: .8rem; outline: none }
+.way-out { position: relative; display: flex; align-items: center; justify-content: center; gap: .8rem; outline: none }
 .way-out button { flex: none; height: 100% }
 .notice { color: #ffd166; font-weight: 600; line-height: 1.25 }
+
+/* A preview's words take the row while it's empty, and otherwise sit on top of it. */
+.foresight {
+  position: absolute;
+  padding: .1rem .6rem;
+  border: 1px dashed #ffab9e;
+  background: var(--night);
+  color: #ffab9e;
+  font-size: .92rem;
+  pointer-events: none;
+}
+
+.way-out:has(button) .foresight { bottom: calc(100% + .1rem) }
 
 @media (max-width: 760px), (orientation: landscape) and (max-height: 560px) {
   .stage { --notice: 2.75rem }

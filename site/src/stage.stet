@@ -77,6 +77,7 @@ view Room() {
         on.push={play.make_push(value)}
         hint={play.hint}
         is_muted={play.aimed is not none or play.jam is not none}
+        warns={lookout.is_on}
         on.aim={play.aim(value)}
         on.leave={play.stop_aiming(value)}
       />
@@ -87,7 +88,16 @@ view Room() {
 // The row and its status are always there, so the lobby never moves, and a screen reader hears the
 // notice just when its wording changes.
 view Warning() {
+  live risk = if lookout.is_on and play.aimed is some(push) {
+    forecast.risk_of(play.lobby, push)
+  } else {
+    none
+  }
+
   <div class="way-out" tabindex="-1">
+    if @risk is some(risk) and risk == :every_push_jams_after {
+      <p class="foresight">{words.risk_report(risk)}</p>
+    }
     <p class="notice" role="status">
       if lookout.notice is some(notice) { {words.dead_end_report(notice)} }
     </p>

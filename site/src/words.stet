@@ -1,6 +1,7 @@
 // What the page calls things.
 import ./chain { Jam, Turn }
 import ./dead_end { Notice }
+import ./forecast { Risk }
 import ./game { Outcome }
 import ./grid { Cell }
 import ./lobby { Load, Lobby, Party }
@@ -86,6 +87,11 @@ pub fn hint_report(answer: Answer?, lobby: Lobby) -> Text {
 pub table dead_end_report(notice: Notice) -> Str {
   :every_push_jams => "Dead end: every push from here jams."
   :hopeless        => "Dead end: this can't be cleared any more."
+}
+
+pub table risk_report(risk: Risk) -> Str {
+  :jam                   => "This push would jam."
+  :every_push_jams_after => "After this, every push jams."
 }
 
 pub fn way_back_report(undos: Int?) -> Text {
