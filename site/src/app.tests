@@ -134,6 +134,16 @@ test "the help shows a push, a strike and a jam, and keeps the keys from the gam
   expect tab.count(css("dialog")) == 0 and score(tab)[0] == "0"
 }
 
+test "the help explains the warnings, the way back and its key" {
+  tab = open_hotel()
+  tab.click("How to play")
+  for words in ["would jam", "dead end", "Way back then undoes", "turn off Warnings"] {
+    expect tab.has_text(css("dialog"), words)
+  }
+
+  expect tab.texts(css("dialog .keys")).join("").replace(" ", "").ends_with("WaybackB")
+}
+
 test "the button of the floor that's open restarts it only once it's cleared, and Undo goes back" {
   tab = open_floor(2)
   press_all(tab, "down")

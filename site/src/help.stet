@@ -32,7 +32,13 @@ pub view Help(on.close) {
       </Lesson>
     </div>
     <p>
-      "Point at an orange arrow, or Tab to it, to see what it would do. Doors turn in the order that they're struck, or alphabetically if one strikes several."
+      "Point at an arrow, or Tab to it, to see what it would do. Doors turn in the order that they're struck, or alphabetically if one strikes several."
+    </p>
+    <p>
+      "A red arrow that ends at a bar would jam, and a preview tells you if every push would jam afterward. If the concierge sees that a floor can't be cleared any more, he says that it's a dead end. Way back then undoes your pushes to the last point that he can clear it from. It's also offered when a hint finds no way, and costs no stars."
+    </p>
+    <p>
+      "If you'd rather not be told, turn off Warnings, the shield beside Sound. A hint still offers Way back."
     </p>
     <div class="wide-only"><shortcuts.Sheet class="keys" commands={keys.commands}/></div>
   </dialog.Dialog>
