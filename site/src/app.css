@@ -42,5 +42,6 @@ h1 small::before, h1 small::after { content: ""; flex: 1; border-top: 3px double
 
 /* The name keeps to two lines beside the switches. */
 @media (max-width: 370px) {
-  h1 { font-size: .8rem; letter-spacing: .06em }
+  h1 { font-size: .78rem; letter-spacing: .04em }
+  .switches { gap: .3rem }
 }

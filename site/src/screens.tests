@@ -1,7 +1,7 @@
 // Tests that what the player needs is on the screen, with nothing over it.
 import test_tabs { BoundingBox, BrowserTab, css, wait }
 import ./floors
-import ./steps { click_floor, open_hotel, report, score }
+import ./steps { click_floor, hopeless_notice, jams_notice, notice, open_hotel, report, score }
 
 with test_tabs
 
@@ -88,4 +88,42 @@ test "every floor's lobby, count, words and buttons are on the screen at once, a
     // A cell is large enough for a finger.
     expect tab.bounding_boxes(css(".tile"))[0].width >= 36.0
   }
+}
+
+fn expect_apart_on_screen(tab: BrowserTab, width: Int, height: Int) {
+  boxes = tab.bounding_boxes(
+    css(".room > svg, .score, .notice, .way-out button, .report, .controls button")
+  )
+  expect boxes.size == 9 and boxes.filter(box => not fits(box, width, height)) == []
+  expect every i in 0..boxes.size { not boxes[..i].any(box => box.overlaps(boxes[i])) }
+}
+
+test "the notice and Way back are on the screen with the rest, and never move the lobby" {
+  set_time_limit(120s)
+  sizes = screens[..] + [(320, 640), (568, 320), (900, 570)]
+  (width, height) = sizes[each(0..sizes.size)]
+  tab = open_sized(width, height)
+  for (floor, keys, said) in [(11, "down up", jams_notice), (16, "left down h", hopeless_notice)] {
+    click_floor(tab, floor)
+    lobby = tab.bounding_box(css(".room > svg"))
+    for key in keys.words() { tab.press(key) }
+    wait(500ms)
+    expect notice(tab) == said and tab.bounding_box(css(".room > svg")) == lobby
+    expect_apart_on_screen(tab, width, height)
+    tab.click("Way back")
+    expect notice(tab) == "" and tab.bounding_box(css(".room > svg")) == lobby
+  }
+}
+
+test "a preview's warning is on the screen, and clear of the notice and the words" {
+  set_time_limit(120s)
+  (width, height) = screens[each(0..screens.size)]
+  tab = open_sized(width, height)
+  click_floor(tab, 14)
+  for key in ["down", "right"] { tab.press(key) }
+  tab.focus(css(":not(.handle) + .handle"))
+  warning = tab.bounding_box(css(".foresight"))
+  others = tab.bounding_boxes(css(".story, .notice, .report, .stage button"))
+  expect notice(tab) == hopeless_notice and fits(warning, width, height)
+  expect others.filter(box => box.overlaps(warning)) == []
 }

@@ -58,6 +58,11 @@ hgroup { display: grid; gap: 0 }
 
 .way-out:has(button) .foresight { bottom: calc(100% + .1rem) }
 
+/* Words that took a second line would move the lobby, just as a hint brought Way back. */
+@media (max-width: 960px) {
+  .report { min-height: 3em }
+}
+
 @media (max-width: 760px), (orientation: landscape) and (max-height: 560px) {
   .stage { --notice: 2.75rem }
   .notice { font-size: .92rem }
@@ -70,7 +75,7 @@ hgroup { display: grid; gap: 0 }
 /* On a phone held sideways, the lobby has the height that the marquee leaves, with the rest beside it. */
 @media (orientation: landscape) and (max-height: 560px) {
   .stage {
-    grid-template: minmax(0, auto) var(--notice) 1fr auto / minmax(0, 1fr) clamp(19rem, 42%, 22rem);
+    grid-template: minmax(0, auto) minmax(var(--notice), 1fr) auto auto / minmax(0, 1fr) clamp(19rem, 42%, 22rem);
     gap: .4rem 1rem;
     height: calc(100dvh - 4.2rem);
   }
@@ -80,5 +85,5 @@ hgroup { display: grid; gap: 0 }
   h2 { font-size: 1.2rem }
   .score div { padding-inline: .5rem }
   .score dd { font-size: 1.4rem }
-  .report { align-self: center }
+  .way-out { align-self: end; height: var(--notice) }
 }
