@@ -18,7 +18,6 @@ proof fn a_jammed_push_is_never_made(
   if lobby.is_push(now, heading, turns, after)
       and start.turn_by(now.bellhop, heading) is some(turn) {
     lobby.leans_on_one_door(now, heading, turn, turns[0])
-    prove jams(start, Push { from: now.bellhop, heading })
     prove every jam: Jam { not (chain.is_jam(start.doors, jam) and jam.one[0] == turn) } by {
       if chain.is_jam(start.doors, jam) and jam.one[0] == turn {
         chain.jams_are_unavoidable(start.doors, turn, turns, jam)

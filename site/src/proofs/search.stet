@@ -264,12 +264,6 @@ proof fn nothing_is_missed(start: Lobby, found: [Node]) {
   } by {
     a_ramble_stays_among(start, found, ramble.lobbies, at)
   }
-
-  prove every node in found {
-    every now: Lobby {
-      if look_alike(node.lobby, now) and now.is_cleared() { node.lobby.is_cleared() }
-    }
-  }
 }
 
 proof fn no_ramble_clears_it(start: Lobby, lobbies: [Lobby]) {
