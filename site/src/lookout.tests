@@ -124,9 +124,11 @@ test "Warnings start on, are remembered, and check the position when they're tur
     () => notice(tab) == "",
     () => {
       press_all(tab, "down")
+      expect tab.count(css(".way-out button")) == 0
       press_all(tab, "h")
     },
   )
+  expect tab.is_visible("Way back")
   expect report(tab) == "This can't be cleared any more. Undo, or restart."
   tab.click("Warnings")
   expect becomes_true(1s, () => notice(tab) == jams_notice) and score(tab)[0] == "1"

@@ -62,16 +62,16 @@ test "with Warnings off, only a hint offers Way back, until more than a walk has
   expect score(tab)[0] == pushes and not is_offered(tab)
 }
 
-// The concierge gives up on each position from the first of these pushes on.
-fn open_trap(keys: Str) -> BrowserTab {
-  tab = open_hotel(address: trap)
+test "floor 13 has the notice and the way back too, and they cost no stars" {
+  tab = open_hotel(address: "/#plan=lhcjjhnjbkgqmgkika")
   wait(1s)
-  tab.click("Warnings")
-  click_push(tab, "G counterclockwise from column 1, row 5")
-  press_all(tab, keys)
-  tab.click("Hint")
-  expect becomes_true(10s, () => report(tab) == given_up) and is_offered(tab)
-  tab
+  tab.click(css(".handle[aria-label*='B counterclockwise']"))
+  wait(4s)
+  expect notice(tab) == jams_notice
+  press_all(tab, "b")
+  expect score(tab)[0] == "0" and report(tab) == took_back_one
+  press_all(tab, "up")
+  expect tab.is_visible("Impeccable service") and not is_offered(tab)
 }
 
 test "a hint that's given up offers Way back, with no notice" {
@@ -88,7 +88,12 @@ test "a hint that's given up offers Way back, with no notice" {
 
 test "a step that the concierge gives up on is passed over, and nothing moves while he thinks" {
   set_time_limit(120s)
-  tab = open_trap("right")
+  tab = open_hotel(address: trap)
+  wait(1s)
+  tab.click("Warnings")
+  click_push(tab, "G counterclockwise from column 1, row 5")
+  press_all(tab, "right h")
+  expect becomes_true(10s, () => report(tab) == given_up)
   place = bellhop(tab)
   tab.click("Way back")
   always(
