@@ -41,7 +41,7 @@ hgroup { display: grid; gap: 0 }
 
 .report.jammed { color: #ffab9e }
 
-.way-out { position: relative; display: flex; align-items: center; justify-content: center; gap: .8rem; outline: none }
+.way-out { display: flex; align-items: center; justify-content: center; gap: .8rem; outline: none }
 .way-out button { flex: none; height: 100% }
 .notice { color: #ffd166; font-weight: 600; line-height: 1.25 }
 
@@ -56,6 +56,7 @@ hgroup { display: grid; gap: 0 }
   pointer-events: none;
 }
 
+.way-out:has(.foresight) { position: relative }
 .way-out:has(button) .foresight { bottom: calc(100% + .1rem) }
 
 /* Words that took a second line would move the lobby, just as a hint brought Way back. */
