@@ -44,27 +44,29 @@ test "a clearing push that has been undone can still be redone" {
   expect played.future[0].lobby.is_cleared() and read_back(floors.all[0], played) == played
 }
 
-// These turn the front door back and forth.
+// These take the bellhop round and round the gallery's first door, which never clears that floor.
+const gallery = floors.all[2]
+
 fn pushes(count: Size) -> List<Act> {
-  List.filled_by(count, i => Act.go(if i % 2 == 0 { :east } else { :west }))
+  List.filled_by(count, i => Act.go([Heading.north, :east, :south, :west][i % 4]))
 }
 
 test "a game that's longer than Undo's thousand steps comes back with just those" {
   undos = each(0, 3, 1000)
-  played = play(floors.all[0], pushes(1005) + List.filled(undos, Act.undo))
+  played = play(gallery, pushes(1005) + List.filled(undos, Act.undo))
   expect played.now.pushes == 1005 - undos and played.past.size == 1000 - undos
-  expect read_back(floors.all[0], played) == played
+  expect read_back(gallery, played) == played
 }
 
 test "steps that Undo has forgotten stay forgotten, though there's room for them again" {
-  played = play(floors.all[0], pushes(1004) + List.filled(10, Act.undo) + pushes(1))
-  expect played.past.size == 991 and read_back(floors.all[0], played) == played
+  played = play(gallery, pushes(1004) + List.filled(10, Act.undo) + [:go(:south)])
+  expect played.past.size == 991 and read_back(gallery, played) == played
 }
 
 test "what came before a restart is saved only for as long as Undo can go back to it" {
   (after, moves) = each((999, 1007), (1000, 1000), (1001, 1001))
-  played = play(floors.all[0], pushes(7) + [:restart] + pushes(after))
-  expect played.moves.size == moves and read_back(floors.all[0], played) == played
+  played = play(gallery, pushes(7) + [:restart] + pushes(after))
+  expect played.moves.size == moves and read_back(gallery, played) == played
 }
 
 test "an attempt that doesn't fit its floor is refused" {

@@ -71,9 +71,7 @@ test "a game agrees with a plain record of its positions" (floor: FloorIndex, ac
 
 test "Undo goes back a thousand pushes, and Restart goes back from any number" {
   var game = Game(lobby_of("@ .\n ┼\n. .\n\n    S 1\n     ┼"))
-  for push in 0..1005 {
-    _ = game.go(if push % 2 == 0 { :east } else { :west })
-  }
+  for push in 0..1005 { _ = game.go([Heading.east, :south, :west, :north][push % 4]) }
 
   expect game.now.pushes == 1005
   while game.can_undo() { game.undo() }

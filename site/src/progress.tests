@@ -23,16 +23,16 @@ test "a cleared floor takes no more pushes" {
 }
 
 test "a slower run earns fewer stars, and only a better one replaces the best" {
-  tab = open_hotel()
-  press_all(tab, "right left right left right down")
+  tab = open_floor(2)
+  press_all(tab, "up down up down right up")
   expect tab.is_visible("Cleared in 6 pushes. Do it in 4 for a second star.")
-  expect tab.attribute(css("#stars-1"), "aria-label") == "1 of 3 stars"
+  expect tab.attribute(css("#stars-2"), "aria-label") == "1 of 3 stars"
   tab.click("Play again")
-  press_all(tab, "right left right down")
+  press_all(tab, "up down right up")
   expect tab.is_visible("Cleared in 4 pushes. Do it in 2 for a third star.")
-  expect tab.count(css("#stars-1 .earned")) == 2 and tab.count(css(".ending .earned")) == 2
+  expect tab.count(css("#stars-2 .earned")) == 2 and tab.count(css(".ending .earned")) == 2
   tab.click("Play again")
-  press_all(tab, "right left right left right down")
+  press_all(tab, "up down up down right up")
   expect score(tab) == ["6", "2", "4"]
 }
 

@@ -32,7 +32,7 @@ test "Way back goes to the latest step that can be cleared, in the kept attempt 
   expect score(tab)[0] == "3" and notice(tab) == "" and not is_offered(tab) and report(tab) == said
   press_all(tab, "left up up")
   expect score(tab)[0] == "4" and notice(tab) == hopeless_notice
-  press_all(tab, "down up")
+  press_all(tab, "down left")
   tab.reload()
   expect becomes_true(1s, () => notice(tab) == hopeless_notice) and score(tab)[0] == "6"
   tab.click("Way back")
@@ -44,7 +44,7 @@ test "Way back goes to the latest step that can be cleared, in the kept attempt 
   expect score(tab)[0] == "3" and report(tab).ends_with("You can finish in 8 pushes.")
   expect not is_offered(tab)
   press_all(tab, "y y y")
-  expect score(tab)[0] == "6" and bellhop(tab) == (4.0, 1.0) and notice(tab) == hopeless_notice
+  expect score(tab)[0] == "6" and bellhop(tab) == (3.0, 2.0) and notice(tab) == hopeless_notice
 }
 
 test "with Warnings off, only a hint offers Way back, until more than a walk has happened" {
@@ -151,9 +151,8 @@ test "once Undo has forgotten every step that would do, it restarts, and that ca
   set_time_limit(120s)
   tab = open_floor(14)
   press_all(tab, "up up up")
-  for _ in 0..500 {
-    tab.press("right")
-    tab.press("left")
+  for _ in 0..250 {
+    for key in ["right", "down", "left", "up"] { tab.press(key) }
   }
 
   expect score(tab)[0] == "1001" and notice(tab) == hopeless_notice
