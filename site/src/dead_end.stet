@@ -19,7 +19,7 @@ pub fn find(take lobby: Lobby) -> DeadEnd? {
   if await concierge.think(lobby) == :hopeless { DeadEnd { lobby } } else { none }
 }
 
-// This is none unless the lobby is this dead end, give or take a walk.
+// This is none unless the lobby looks like this dead end, give or take a walk.
 pub fn DeadEnd.notice(self, lobby: Lobby) -> Notice? {
   claim if result is some(notice) {
     cannot_be_cleared(lobby) and (notice == :every_push_jams) == forecast.every_push_jams(lobby)
@@ -45,7 +45,9 @@ fn DeadEnd.is_walk_from(self, lobby: Lobby) -> Bool {
 
   var there = copy self
   there.walk_to(lobby.bellhop)
-  there.lobby == lobby
+  if there.lobby.bellhop != lobby.bellhop or not there.lobby.looks_like(lobby) { return false }
+  proof solver.looking_alike_stays_hopeless(there.lobby, lobby)
+  true
 }
 
 // He stays where he is if he can't get there.

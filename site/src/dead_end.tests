@@ -14,6 +14,17 @@ test "a dead end has the wording that's true of it, and says nothing of the posi
   expect found.notice(game.now.lobby) is none and found.follow_to(game.now.lobby) is none
 }
 
+test "a dead end is known again when a cross has turned, but not when a T has" {
+  (door, is_known) = each((7, true), (3, false))
+  var game = Game((try floors.numbered(11)).lobby())
+  _ = game.go(:south)
+  (found, lobby) = (DeadEnd { lobby: game.now.lobby }, game.now.lobby)
+  var doors = copy lobby.doors
+  doors[door] = doors[door].turned(:clockwise)
+  turned = try Lobby.of(doors, lobby.elevators, lobby.loads, lobby.bellhop)
+  expect turned != lobby and (found.notice(turned) is not none) == is_known
+}
+
 type FloorIndex = Int where 0 <= it < 15
 
 // The claims would let it lose track of him.

@@ -39,6 +39,14 @@ pub fn Door.turned(self, spin: Spin) -> Door {
   Door { ..self, facing: @facing.turned(spin) }
 }
 
+// A bar looks the same after a half turn, and a cross after any turn.
+pub fn Door.looks_like(self, other: Door) -> Bool {
+  claim result
+    == (@pivot == other.pivot and every wing: Heading { @has_wing(wing) == other.has_wing(wing) })
+
+  @pivot == other.pivot and Heading.all.all(wing => @has_wing(wing) == other.has_wing(wing))
+}
+
 // How far the middle of a cell is to the east and to the south of a door's pivot, in half cells.
 // The claims measure from there, so that they share none of the code's comparisons.
 pub spec fn east_of(door: Door, cell: Cell) -> Int { 2 * (cell.x - door.pivot.x) + 1 }

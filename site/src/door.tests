@@ -7,6 +7,16 @@ test "a door has as many wings as its name says" (wings: Wings, facing: Heading)
   expect Heading.all.count(heading => door.has_wing(heading)) == wings.count
 }
 
+test "a cross looks the same after any turn, a bar after a half turn, and a T after neither" (
+  facing: Heading,
+) {
+  (wings, looks) =
+    each((Wings.two, [false, true]), (Wings.three, [false, false]), (Wings.four, [true, true]))
+  door = door_at(1, 1, wings, facing)
+  quarter = door.turned(:clockwise)
+  expect [quarter, quarter.turned(:clockwise)].map(turned => door.looks_like(turned)) == looks
+}
+
 test "a clockwise turn carries the four cells round, and leaves the others" {
   door = door_at(1, 1, :two, :north)
   expect door.carry(Cell { x: 0, y: 0 }, :clockwise) == Cell { x: 1, y: 0 }

@@ -78,6 +78,14 @@ pub fn Lobby.is_cleared(self) -> Bool {
   @loads.all(load => load.is_delivered)
 }
 
+// A player couldn't tell them apart, except by where the bellhop is.
+pub fn Lobby.looks_like(self, other: Lobby) -> Bool {
+  @loads == other.loads
+    and @elevators == other.elevators
+    and @doors.size == other.doors.size
+    and every i, door in @doors { door.looks_like(other.doors[i]) }
+}
+
 // The harm that `nobody_shares` is there to prevent, said without it.
 pub proof fn a_cell_holds_one_at_most(lobby: Lobby, one: Int, other: Int) {
   require 0 <= one < lobby.loads.size and not lobby.loads[one].is_delivered

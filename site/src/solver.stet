@@ -87,6 +87,19 @@ pub proof fn a_move_stays_hopeless(before: Lobby, after: Lobby) {
   }
 }
 
+pub proof fn looking_alike_stays_hopeless(one: Lobby, twin: Lobby) {
+  require cannot_be_cleared(one) and one.looks_like(twin) and one.bellhop == twin.bellhop
+  claim cannot_be_cleared(twin)
+
+  prove every ramble: Ramble {
+    every at in 0..ramble.lobbies.size {
+      if is_ramble(twin, ramble.lobbies) { not ramble.lobbies[at].is_cleared() }
+    }
+  } by {
+    a_ramble_has_hopeless_twins(one, twin, ramble.lobbies, at)
+  }
+}
+
 // What the page tells the player, on the search's word.
 pub spec fn is_right(start: Lobby, answer: Answer) -> Bool {
   match answer {

@@ -194,3 +194,83 @@ proof fn a_push_keeps_twins(start: Lobby, push: Push, there: Lobby, turns: [Turn
     twins_end_alike(there, twin, push.heading, turns, end, after)
   }
 }
+
+spec fn has_a_hopeless_twin(lobby: Lobby) -> Bool {
+  any twin: Lobby { are_twins(twin, lobby) and cannot_be_cleared(twin) }
+}
+
+// A proof can't edit a lobby, so it makes a twin's step or push by calling one of these two.
+fn stepped(lobby: Lobby, heading: Heading) -> Lobby {
+  var next = copy lobby
+  _ = next.walk(heading)
+  next
+}
+
+fn pushed(before: Lobby, heading: Heading, turns: [Turn]) -> Lobby {
+  proved require turns.size > 0 and lobby.leans_on(before, heading, turns[0])
+  proved require chain.is_run(before.doors, turns[0], turns)
+    and chain.is_in_order(before.doors, turns)
+  claim never panics
+  claim is_push(before, heading, turns, result)
+
+  var next = copy before
+  for at, turn in turns {
+    invariant lobby.have_turned(before.doors, next.doors, turns[..at])
+    invariant lobby.are_same_loads(before.loads, next.loads) and next.elevators == before.elevators
+    invariant lobby.have_ridden(before, next, turns[..at])
+    invariant every i, load in before.loads { next.loads[i].is_delivered == load.is_delivered }
+
+    next.turn(turn)
+  }
+
+  next.deliver()
+  next
+}
+
+proof fn a_move_keeps_a_hopeless_twin(one: Lobby, twin: Lobby, after: Lobby) {
+  require cannot_be_cleared(one) and are_twins(one, twin) and is_move(twin, after)
+  claim has_a_hopeless_twin(after)
+
+  prove every heading: Heading {
+    if is_step(twin, heading, after) { has_a_hopeless_twin(after) }
+  } by {
+    spec next = stepped(one, heading)
+    prove is_step(one, heading, next) and are_twins(next, after)
+    a_move_stays_hopeless(one, next)
+  }
+
+  prove every heading: Heading {
+    every turns: List<Turn> {
+      if is_push(twin, heading, turns, after) { has_a_hopeless_twin(after) }
+    }
+  } by {
+    twins_react_alike(one, twin, heading, turns, after)
+    spec next = pushed(one, heading, turns)
+    twins_end_alike(one, twin, heading, turns, next, after)
+    prove pushes_to(one, heading, next)
+    a_move_stays_hopeless(one, next)
+  }
+}
+
+proof fn a_ramble_has_hopeless_twins(one: Lobby, start: Lobby, lobbies: [Lobby], at: Int) {
+  require cannot_be_cleared(one) and are_twins(one, start)
+  require is_ramble(start, lobbies) and 0 <= at < lobbies.size
+  claim has_a_hopeless_twin(lobbies[at]) and not lobbies[at].is_cleared()
+
+  if at > 0 {
+    a_ramble_has_hopeless_twins(one, start, lobbies, at - 1)
+    prove every twin: Lobby {
+      if are_twins(twin, lobbies[at - 1]) and cannot_be_cleared(twin) {
+        has_a_hopeless_twin(lobbies[at])
+      }
+    } by {
+      a_move_keeps_a_hopeless_twin(twin, lobbies[at - 1], lobbies[at])
+    }
+  }
+
+  prove every twin: Lobby {
+    if are_twins(twin, lobbies[at]) and cannot_be_cleared(twin) { not twin.is_cleared() }
+  } by {
+    no_ramble_clears_it(twin, [twin])
+  }
+}
