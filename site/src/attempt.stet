@@ -4,7 +4,6 @@ import json { Json }
 import ./floors { Floor }
 import ./game { Game, Move }
 import ./grid { Cell }
-import ./reach
 
 // `places` has the bellhop's x and y in each position that Undo and Redo can give, oldest first,
 // and `at` says which of them the game is in.
@@ -41,7 +40,7 @@ pub fn Attempt.resume(self, floor: Floor) -> Game? {
   // Going back through the steps leaves the bellhop where he stood in each.
   if @places.size > resumed.past.size + 1 { return none }
   for i, (x, y) in reverse @places {
-    if not walk(edit resumed, Cell { x, y }) { return none }
+    if not resumed.walk_to(Cell { x, y }) { return none }
     if i > 0 { resumed.undo() }
   }
 
@@ -51,28 +50,18 @@ pub fn Attempt.resume(self, floor: Floor) -> Game? {
   if resumed.now.lobby.is_cleared() { none } else { resumed }
 }
 
-// These two return false if the rules don't allow it.
+// Returns false if the rules don't allow it. Every saved push was counted, even one that took
+// another back before that was free.
 fn make(edit played: Game, move: Move) -> Bool {
   claim played.start == old played.start
 
   match move {
-    :push(x, y, heading) => walk(edit played, Cell { x, y }) and played.go(heading) is :pushed(_)
+    :push(x, y, heading) =>
+      played.walk_to(Cell { x, y }) and played.go(heading, may_take_back: false) is :pushed(_)
     :restart => {
       if not played.can_restart() { return false }
       played.restart()
       true
     }
   }
-}
-
-fn walk(edit played: Game, cell: Cell) -> Bool {
-  claim played.start == old played.start
-
-  if played.now.lobby.bellhop == cell { return true }
-  steps = reach.walks(played.now.lobby).get(cell) else return false
-  for heading in steps {
-    if played.go(heading) != :walked { return false }
-  }
-
-  true
 }

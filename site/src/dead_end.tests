@@ -35,7 +35,7 @@ test "a dead end follows the bellhop through any walks, jams and pushes" (
   var game = Game(floors.all[floor].lobby())
   var known: DeadEnd? = none
   for heading in headings {
-    is_push = game.go(heading) is :pushed(_)
+    is_push = game.go(heading) is :pushed(_) | :took_back(_)
     lobby = game.now.lobby
     if known is some(before) {
       now = if is_push { try before.follow_to(lobby) } else { before }

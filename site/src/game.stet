@@ -1,8 +1,9 @@
 // One attempt at a floor: the lobby as it stands, the pushes so far, and the way back.
 import json { Json }
 import ./chain { Jam, Turn }
-import ./grid { Heading }
+import ./grid { Cell, Heading }
 import ./lobby { Load, Lobby, can_step, faces_a_wing, is_jammed, is_push, is_step, pushes_to }
+import ./reach { can_reach, walk_end }
 
 part proofs/game
 
@@ -38,7 +39,13 @@ spec fn is_play_to(start: Lobby, positions: [Position], end: Position) -> Bool {
 }
 
 // What came of trying to go one way.
-pub type Outcome = walked | pushed(List<Turn>) | jammed(Jam) | bumped(Load) | stayed
+pub type Outcome =
+  | walked
+  | pushed(List<Turn>)
+  | took_back(List<Turn>)
+  | jammed(Jam)
+  | bumped(Load)
+  | stayed
 
 // What Undo takes back. A push is made from the cell at x and y.
 pub type Move = push(x: Int, y: Int, heading: Heading) | restart
@@ -70,25 +77,40 @@ pub fn Game.new(lobby: Lobby) -> Game {
   Game { start, now: start }
 }
 
-// The bellhop pushes if there's a wing that way, and otherwise tries to walk.
-pub fn Game.go(edit self, heading: Heading) -> Outcome {
+// The bellhop pushes if there's a wing that way, and otherwise tries to walk. A push that takes the
+// last one back counts as an Undo, unless `may_take_back` is false.
+pub fn Game.go(edit self, heading: Heading, may_take_back: Bool = true) -> Outcome {
   // He walks or pushes whenever the rules let him, until the floor is cleared.
   spec was = old @now.lobby
   claim (result == :walked) == (not was.is_cleared() and can_step(was, was.bellhop, heading))
-  claim (result is :pushed(_) | :jammed(_)) == (not was.is_cleared() and faces_a_wing(was, heading))
+  claim (result is :pushed(_) | :took_back(_) | :jammed(_))
+    == (not was.is_cleared() and faces_a_wing(was, heading))
 
   // The lobby afterward, and what's reported, are what `Lobby.walk` or `Lobby.push` gives.
   claim match result {
     :walked => is_step(was, heading, @now.lobby)
     :pushed(turns) => is_push(was, heading, turns, @now.lobby)
+    :took_back(turns) => any after: Lobby {
+      is_push(was, heading, turns, after)
+        and takes_back(old self, turns[0], after)
+        and @now.lobby.looks_like(after)
+        and @now.lobby.bellhop == after.bellhop
+    }
     :jammed(jam) => is_jammed(was, heading, jam)
     :bumped(load) => not was.is_cleared() and was.load_on(was.bellhop.next(heading)) == load
     :stayed => was.is_cleared() or not lobby.is_floor(was.doors, was.bellhop.next(heading))
   }
 
+  // Nobody is charged for taking a push back.
+  claim if result is :took_back(_) { may_take_back and is_one_step_back(old self, self) }
+  claim if result is :pushed(turns) and may_take_back {
+    not takes_back(old self, turns[0], @now.lobby)
+  }
+
   // Walking is free, and so is a jam.
-  claim @now.pushes == old @now.pushes + if result is :pushed(_) { 1 } else { 0 }
-  claim result is :walked | :pushed(_) or identical(@now, old @now)
+  claim result is :took_back(_)
+    or @now.pushes == old @now.pushes + if result is :pushed(_) { 1 } else { 0 }
+  claim result is :walked | :pushed(_) | :took_back(_) or identical(@now, old @now)
 
   // So the search, which allows for every play, allows for whatever happens here.
   claim if result is :walked | :pushed(_) { follows(old @now, @now) }
@@ -97,17 +119,18 @@ pub fn Game.go(edit self, heading: Heading) -> Outcome {
   claim if result is :pushed(_) {
     is_one_step_on(old self, self)
   } else {
-    identical(self, Game { ..old self, now: @now })
+    result is :took_back(_) or identical(self, Game { ..old self, now: @now })
   }
 
   claim @start == old @start
 
   if @now.lobby.is_cleared() { return :stayed }
   if @now.lobby.walk(heading) { return :walked }
-  before = copy @now
-  match @now.lobby.push(heading) {
+  var pushed = copy @now.lobby
+  match pushed.push(heading) {
     some(:turns(turns)) => {
-      @now.pushes += 1
+      if may_take_back and @take_back(turns[0], pushed) { return :took_back(turns) }
+      before = replace(edit @now, Position { lobby: pushed, pushes: @now.pushes + 1 })
       proof a_move_reaches(@start.lobby, before, @now)
       @record(before, :push(before.lobby.bellhop.x, before.lobby.bellhop.y, heading))
       :pushed(turns)
@@ -119,6 +142,67 @@ pub fn Game.go(edit self, heading: Heading) -> Outcome {
       :stayed
     }
   }
+}
+
+// Presses Undo, and walks to where the doors left him, if that gives the lobby `after`. The doors
+// often leave some other lobby, and coming to that for free could beat par. A push that clears the
+// floor always counts.
+fn Game.take_back(edit self, turn: Turn, after: Lobby) -> Bool {
+  claim result == takes_back(old self, turn, after)
+  claim if result {
+    is_one_step_back(old self, self)
+      and @now.lobby.looks_like(after)
+      and @now.lobby.bellhop == after.bellhop
+  } else {
+    identical(self, old self)
+  }
+
+  claim @start == old @start
+
+  if @last_push() != Turn { ..turn, spin: turn.spin.reversed() } { return false }
+  earlier = @past[@past.size - 1].lobby
+  if after.is_cleared()
+      or not earlier.looks_like(after)
+      or not reach.walks(earlier).has(after.bellhop) {
+    return false
+  }
+
+  @undo()
+  @walk_to(after.bellhop)
+}
+
+// The door and the spin of the push that Undo would take back. This is none if it has no step, or
+// would take back a restart.
+fn Game.last_push(self) -> Turn? {
+  earlier = try @past.last()
+  :push(x, y, heading) = @moves[@moves.size - @future.size - 1] else return none
+  earlier.lobby.turn_by(Cell { x, y }, heading)
+}
+
+// Returns false if the rules don't allow it.
+pub fn Game.walk_to(edit self, cell: Cell) -> Bool {
+  spec was = old @now.lobby
+  claim result == (was.bellhop == cell or (not was.is_cleared() and can_reach(was, cell)))
+  claim @now.lobby.bellhop == if result { cell } else { was.bellhop }
+  claim lobby.only_bellhop_moved(was, @now.lobby) and @now.pushes == old @now.pushes
+  claim identical(self, Game { ..old self, now: @now })
+
+  if @now.lobby.bellhop == cell { return true }
+  if @now.lobby.is_cleared() { return false }
+  steps = reach.walks(@now.lobby).get(cell) else return false
+  for at, heading in steps {
+    invariant identical(self, Game { ..old self, now: @now }) and @now.pushes == old @now.pushes
+    invariant lobby.only_bellhop_moved(was, @now.lobby) and is_reached(@start.lobby, @now)
+    invariant if walk_end(was, steps[..at]) is some(end) { @now.lobby.bellhop == end }
+
+    prove steps[..at + 1][..at] == steps[..at]
+    spec before = @now
+    if @now.lobby.walk(heading) {
+      proof a_move_reaches(@start.lobby, before, @now)
+    }
+  }
+
+  true
 }
 
 fn Game.record(edit self, take before: Position, move: Move) {
@@ -189,4 +273,25 @@ pub fn Game.restart(edit self) {
 spec fn is_one_step_on(before: Game, after: Game) -> Bool {
   forgotten = if before.past.size < 1000 { 0 } else { 1 }
   after.past == before.past[forgotten..] + [before.now] and not after.can_redo()
+}
+
+// The turn is the last push's, the other way round. It has put everything back, and has left the
+// bellhop where he could have walked to before.
+spec fn takes_back(game: Game, turn: Turn, after: Lobby) -> Bool {
+  game.last_push() is some(last)
+    and last.door == turn.door
+    and last.spin != turn.spin
+    and game.past.last() is some(earlier)
+    and earlier.lobby.looks_like(after)
+    and can_reach(earlier.lobby, after.bellhop)
+    and not after.is_cleared()
+}
+
+// It's just as Undo would have left it, apart from where the bellhop is.
+spec fn is_one_step_back(before: Game, after: Game) -> Bool {
+  before.past.last() is some(earlier)
+    and after.past + [earlier] == before.past
+    and after.future == before.future + [before.now]
+    and after.now.pushes == earlier.pushes
+    and lobby.only_bellhop_moved(earlier.lobby, after.now.lobby)
 }

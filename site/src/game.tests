@@ -28,44 +28,78 @@ test "starting over can be undone" {
 type Act = go(Heading) | undo | redo | restart
 type FloorIndex = Int where 0 <= it < 15
 
+// A step for Undo or Redo, with the turn that began its push. A restart has none.
+data Step { position: Position, turn: Turn? }
+
+fn wings(lobby: Lobby) -> List<List<Heading>> {
+  lobby.doors.map(door => Heading.all.filter(heading => door.has_wing(heading)))
+}
+
+// This is none unless walking about in `earlier` could give what a player sees in `later`.
+fn walk_to_match(earlier: Position, later: Lobby) -> Position? {
+  if earlier.lobby.loads != later.loads or wings(earlier.lobby) != wings(later) { return none }
+  var there = copy earlier
+  for heading in try reach.walks(earlier.lobby).get(later.bellhop) { _ = there.lobby.walk(heading) }
+  there
+}
+
 // The claims look one step back. This looks all the way, with a plain list each way as its model.
 test "a game agrees with a plain record of its positions" (floor: FloorIndex, acts: [Act]) {
   start = Position { lobby: floors.all[floor].lobby() }
-  var game = Game(start.lobby), now = copy start, past = List<Position>(), future = List<Position>()
+  var game = Game(start.lobby), now = copy start, past = List<Step>(), future = List<Step>()
   for act in acts {
     before = copy now
     match act {
       :go(heading) => {
         _ = game.go(heading)
         is_blocked = not now.lobby.is_cleared() and not now.lobby.walk(heading)
-        if is_blocked and now.lobby.push(heading) is some(:turns(_)) { now.pushes += 1 }
+        if is_blocked and now.lobby.push(heading) is some(:turns(turns)) {
+          opposite = Turn { door: turns[0].door, spin: turns[0].spin.reversed() }
+          if past.last() is some(last)
+              and last.turn == opposite
+              and walk_to_match(last.position, now.lobby) is some(there) {
+            now = there
+            _ = past.pop()
+            future.push(Step { position: before, turn: opposite })
+          } else {
+            now.pushes += 1
+            past.push(Step { position: before, turn: turns[0] })
+            future.clear()
+          }
+        }
       }
       :restart => {
         game.restart()
-        if now.pushes > 0 { now = copy start }
+        if now.pushes > 0 {
+          now = copy start
+          past.push(Step { position: before, turn: none })
+          future.clear()
+        }
       }
       :undo => {
         game.undo()
-        if past.pop() is some(earlier) { future.push(replace(edit now, earlier)) }
+        if past.pop() is some(earlier) {
+          now = earlier.position
+          future.push(Step { position: before, turn: earlier.turn })
+        }
       }
       :redo => {
         game.redo()
-        if future.pop() is some(later) { past.push(replace(edit now, later)) }
+        if future.pop() is some(later) {
+          now = later.position
+          past.push(Step { position: before, turn: later.turn })
+        }
       }
-    }
-
-    if act is :go(_) | :restart and now.pushes != before.pushes {
-      past.push(before)
-      future.clear()
     }
 
     expect game.now == now
     expect (game.can_undo(), game.can_redo()) == (not past.is_empty(), not future.is_empty())
+    expect game.future == future.map(step => step.position)
   }
 
   for earlier in reverse past {
     game.undo()
-    expect game.now == earlier
+    expect game.now == earlier.position
   }
 }
 
@@ -78,4 +112,15 @@ test "Undo goes back a thousand pushes, and Restart goes back from any number" {
   expect game.now.pushes == 5
   game.restart()
   expect game.now.pushes == 0
+}
+
+test "a push that Undo has forgotten can't be taken back" {
+  var game = Game(lobby_of("@ .\n ┼\n. .\n\n    S 1\n     ┼"))
+  for push in 0..1001 { _ = game.go([Heading.east, :south, :west, :north][push % 4]) }
+  for push in reverse 1..1001 {
+    expect game.go([Heading.west, :north, :east, :south][push % 4]) is :took_back(_)
+  }
+
+  expect (game.now.pushes, game.past.size, game.future.size) == (1, 0, 1000)
+  expect game.go(:west) is :pushed(_) and game.now.pushes == 2
 }

@@ -102,14 +102,14 @@ fn make_move(heading: Heading) -> List<Beat> {
   before = copy @lobby
   outcome = @game.go(heading)
   if outcome == :stayed { return [] }
-  if outcome is :walked | :pushed(_) { save() }
+  if outcome is :walked | :pushed(_) | :took_back(_) { save() }
   if @lobby.is_cleared() and @floor.number != floors.missing {
     progress.record(@floor.number, @game.now.pushes)
   }
 
   @aimed = none
   @jam = if outcome is :jammed(found) { found } else { none }
-  if outcome is :pushed(_) { leave_position() }
+  if outcome is :pushed(_) | :took_back(_) { leave_position() }
   @report = words.outcome_report(outcome, before, @lobby)
   beats_of(before, heading, outcome)
 }

@@ -29,7 +29,7 @@ pub fn beats_of(before: Lobby, heading: Heading, outcome: Outcome) -> List<Beat>
   match outcome {
     :walked => [Beat { lobby: before, motion: :step(heading) }]
     :jammed(jam) => [Beat { lobby: before, motion: :strain(jam) }]
-    :pushed(turns) => beats_of_turns(before, turns)
+    :pushed(turns) | :took_back(turns) => beats_of_turns(before, turns)
     :bumped(_) | :stayed => []
   }
 }

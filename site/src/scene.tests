@@ -10,10 +10,13 @@ fn riders(scene: Scene) -> List<Point> {
   scene.loads.filter(pose => pose.rise < 1.0).map(pose => pose.place) + [scene.bellhop]
 }
 
-fn look_alike(a: Scene, b: Scene) -> Bool {
+fn have_same_riders(a: Scene, b: Scene) -> Bool {
   (one, other) = (riders(a), riders(b))
-  one.size == other.size
-    and (every i in 0..one.size { distance(one[i], other[i]) < 0.01 })
+  one.size == other.size and every i in 0..one.size { distance(one[i], other[i]) < 0.01 }
+}
+
+fn look_alike(a: Scene, b: Scene) -> Bool {
+  have_same_riders(a, b)
     and every i in 0..a.angles.size { ((a.angles[i] - b.angles[i]) * pi / 180.0).cos() > 0.9999 }
 }
 
@@ -37,6 +40,11 @@ fn wing_points(lobby: Lobby, scene: Scene) -> List<Point> {
   points
 }
 
+fn have_same_wings(lobby: Lobby, a: Scene, b: Scene) -> Bool {
+  points = wing_points(lobby, b)
+  wing_points(lobby, a).all(point => points.any(other => distance(point, other) < 0.01))
+}
+
 // A figure is about 28 units from its middle to its edge.
 fn has_room(lobby: Lobby, scene: Scene) -> Bool {
   (places, wings) = (riders(scene), wing_points(lobby, scene))
@@ -56,12 +64,20 @@ test "the beats join up, end where the game is, and draw nobody on a wing or a n
   var shown = at_rest(game.now.lobby)
   for heading in headings {
     before = copy game.now.lobby
-    for beat in reel.beats_of(before, heading, game.go(heading)) {
+    outcome = game.go(heading)
+    for beat in reel.beats_of(before, heading, outcome) {
       expect look_alike(shown, during(beat, 0.0))
       for fifth in 1..5 { expect has_room(beat.lobby, during(beat, F64(fifth) / 5.0)) }
       shown = during(beat, 1.0)
     }
 
-    expect look_alike(shown, at_rest(game.now.lobby))
+    // Taking a push back gives the doors Undo's angles, so a cross's wings may change places.
+    rest = at_rest(game.now.lobby)
+    if outcome is :took_back(_) {
+      expect have_same_riders(shown, rest) and have_same_wings(game.now.lobby, shown, rest)
+      shown = rest
+    } else {
+      expect look_alike(shown, rest)
+    }
   }
 }

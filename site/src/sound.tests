@@ -56,7 +56,8 @@ test "each step, turn, jam and delivery is heard just once, however fast the key
     tab.press(["up", "right", "down", "left"][Int(heading)])
     notes += match game.go(heading) {
       :walked => 1
-      :pushed(turns) => turns.size + if game.now.lobby.is_cleared() { 2 } else { 0 }
+      :pushed(turns) | :took_back(turns) => turns.size
+        + if game.now.lobby.is_cleared() { 2 } else { 0 }
       :jammed(_) => 2
       :bumped(_) | :stayed => 0
     }

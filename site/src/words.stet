@@ -66,6 +66,7 @@ pub fn delivery_report(before: Lobby, after: Lobby) -> Text {
 pub fn outcome_report(outcome: Outcome, before: Lobby, after: Lobby) -> Text {
   match outcome {
     :pushed(turns) => turn_report(turns) + delivery_report(before, after)
+    :took_back(_) => "Took that push back."
     :jammed(jam) => "Jammed! {jam_report(jam)}"
     :bumped(load) => "{load_name(load)} is in the way, and only moves by door."
     :walked | :stayed => ""

@@ -1,0 +1,143 @@
+// Tests that pushing a door back counts as an Undo.
+import test_tabs { BrowserTab, css, wait }
+import ./steps {
+  angle_of, bellhop, click_push, hopeless_notice, notice, open_floor, open_hotel, press_all, report,
+  score,
+}
+
+with test_tabs
+
+const took_back = "Took that push back."
+
+// Lets the doors stop after each key.
+fn play(tab: BrowserTab, keys: Str) {
+  for key in keys.words() { press_all(tab, key) }
+}
+
+test "a push that's taken back costs no star" {
+  tab = open_hotel()
+  play(tab, "right left")
+  expect score(tab)[0] == "0" and report(tab) == took_back
+  expect tab.is_disabled("Undo") and tab.is_enabled("Redo")
+  play(tab, "right")
+  expect score(tab)[0] == "1" and report(tab) == "Door A turned alone." and tab.is_disabled("Redo")
+  play(tab, "down")
+  expect tab.is_visible("Cleared in 2 pushes. It can't be done in fewer.")
+  expect tab.count(css(".ending .earned")) == 3 and score(tab) == ["2", "2", "2"]
+}
+
+test "several can be taken back in a row, and Redo brings each back" {
+  tab = open_floor(8)
+  play(tab, "left down down down left")
+  expect score(tab)[0] == "2"
+  play(tab, "right up")
+  expect score(tab)[0] == "1"
+  play(tab, "up up")
+  expect score(tab)[0] == "0" and bellhop(tab) == (2.0, 1.0)
+  for _ in 0..2 { tab.click("Redo") }
+  expect score(tab)[0] == "2" and tab.is_disabled("Redo")
+}
+
+test "from another wing, the doors turn and carry the bellhop, and he stays where they leave him" {
+  tab = open_floor(4)
+  play(tab, "right right down")
+  expect score(tab)[0] == "2"
+  play(tab, "up up")
+  tab.press("left")
+  var turning = List<Str>()
+  for _ in 0..20 {
+    wait(50ms)
+    for door in ["A", "B", "C"] {
+      angle = angle_of(tab, door)
+      if angle != (angle / 90.0).round() * 90.0 and not turning.has(door) { turning.push(door) }
+    }
+  }
+
+  expect turning == ["B", "A", "C"] and score(tab)[0] == "1" and bellhop(tab) == (1.0, 2.0)
+  tab.reload()
+  expect score(tab)[0] == "1" and bellhop(tab) == (1.0, 2.0)
+  tab.click("Redo")
+  expect score(tab)[0] == "2"
+}
+
+test "a jam and a reload in between make no difference, and a dead end is still one" {
+  tab = open_floor(14)
+  play(tab, "up right up left")
+  expect score(tab)[0] == "2"
+  play(tab, "down down")
+  expect report(tab) == "Jammed! Doors C, D and F make a loop that drives C both ways."
+  tab.reload()
+  play(tab, "up right")
+  expect score(tab)[0] == "1" and report(tab) == took_back and notice(tab) == hopeless_notice
+  tab.click("Way back")
+  wait(2s)
+  expect score(tab)[0] == "0" and report(tab) == "Took back 1 push. It can be cleared from here."
+}
+
+test "after a restart there's no push to take back" {
+  tab = open_hotel()
+  play(tab, "right r down")
+  expect score(tab)[0] == "1" and report(tab) == "Door A turned alone."
+  tab.click("Undo")
+  expect score(tab)[0] == "0"
+  tab.click("Undo")
+  expect score(tab)[0] == "1"
+}
+
+test "a push of another door counts, though it turns the last one back" {
+  tab = open_floor(7)
+  play(tab, "left up right right left")
+  expect score(tab)[0] == "2" and report(tab) == "Door B set off D."
+}
+
+test "it works by a click on floor 13, with Warnings off" {
+  tab = open_hotel()
+  tab.click("Warnings")
+  tab.visit("/#plan=hddffdjfckeoegieea")
+  wait(1s)
+  click_push(tab, "B counterclockwise from column 3, row 3")
+  click_push(tab, "B clockwise from column 3, row 4")
+  expect score(tab)[0] == "0" and report(tab) == took_back
+  tab.click("Hint")
+  wait(2s)
+  expect report(tab).ends_with("You can finish in 5 pushes.")
+}
+
+test "a push back that doesn't put everything back counts, with its usual words" {
+  (floor, keys, pushes, said) = each(
+    (2, "up down", "2", "Door A set off B."),         // The bellhop couldn't have walked there.
+    (5, "up down", "2", "Door A set off C."),         // A wing is elsewhere.
+    (12, "down up", "2", "Door C set off A and E."),  // A guest is elsewhere.
+    (7, "right left", "2", "Door D set off B."),      // A guest has gone up.
+    // This would beat par.
+    (2, "up left right", "3", "Door A set off B. Colonel Sapphire went up."),
+  )
+  tab = open_floor(floor)
+  play(tab, keys)
+  expect score(tab)[0] == pushes and report(tab) == said and tab.is_disabled("Redo")
+}
+
+test "a cross that doesn't turn back makes no difference, since it looks the same" {
+  tab = open_floor(8)
+  play(tab, "left down down left right down")
+  expect score(tab)[0] == "1" and report(tab) == took_back and bellhop(tab) == (2.0, 4.0)
+  tab.reload()
+  expect score(tab)[0] == "1" and bellhop(tab) == (2.0, 4.0) and tab.is_enabled("Redo")
+}
+
+test "an attempt from before this was free keeps its count, and its pushes can be taken back" {
+  tab = open_hotel()
+  moves = `[{"push":[0,0,"east"]},{"push":[1,0,"west"]}]`
+  tab.store(
+    :local,
+    "attempt-1",
+    `{"plan":"@ S\n ┼\n1 .","moves":` + moves + `,"places":[[0,0],[1,0],[0,0]],"at":2}`,
+  )
+  tab.reload()
+  expect score(tab)[0] == "2" and tab.is_disabled("Redo")
+  play(tab, "right")
+  expect score(tab)[0] == "1" and report(tab) == took_back
+  tab.reload()
+  play(tab, "y")
+  expect score(tab)[0] == "2"
+}
