@@ -4,6 +4,7 @@ import ./chain { Jam, Turn }
 import ./grid { Cell, Heading }
 import ./lobby { Load, Lobby, can_step, faces_a_wing, is_jammed, is_push, is_step, pushes_to }
 import ./reach { can_reach, walk_end }
+import ./solver
 
 part proofs/game
 
@@ -67,6 +68,12 @@ pub type Game {
   claim is_reached(@start.lobby, @now)
   claim every position in @past { is_reached(@start.lobby, position) }
   claim every position in @future { is_reached(@start.lobby, position) }
+
+// Whatever was taken back along the way, nobody clears a floor in fewer pushes than it needs.
+pub proof fn no_game_beats_par(game: Game, par: Int) {
+  require solver.is_par(game.start.lobby, par) and game.now.lobby.is_cleared()
+  claim game.now.pushes >= par
+}
 
 pub fn Game.new(lobby: Lobby) -> Game {
   claim result.start == Position { lobby, pushes: 0 } and result.now == result.start

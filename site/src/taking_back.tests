@@ -1,5 +1,6 @@
 // Tests that pushing a door back counts as an Undo.
-import test_tabs { BrowserTab, css, wait }
+import test_tabs { BrowserTab, becomes_true, css, wait }
+import ./helpers { trap }
 import ./steps {
   angle_of, bellhop, click_push, hopeless_notice, notice, open_floor, open_hotel, press_all, report,
   score,
@@ -140,4 +141,47 @@ test "an attempt from before this was free keeps its count, and its pushes can b
   tab.reload()
   play(tab, "y")
   expect score(tab)[0] == "2"
+}
+
+test "the notice doesn't blink, even where a cross doesn't turn back" {
+  tab = open_hotel(address: "/#plan=jbeddhhdbjfckgiicoiea")
+  wait(1s)
+  play(tab, "left")
+  always(() => notice(tab) != "", () => play(tab, "up down right"))
+  expect score(tab)[0] == "1" and report(tab) == took_back
+}
+
+test "a hint in between makes no difference, and goes with the push" {
+  tab = open_hotel()
+  play(tab, "right h")
+  expect tab.count(css(".hinted")) == 1
+  play(tab, "left")
+  expect score(tab)[0] == "0" and report(tab) == took_back and tab.count(css(".hinted")) == 0
+}
+
+test "it cancels Way back, as any push does" {
+  set_time_limit(120s)
+  tab = open_hotel(address: trap)
+  wait(1s)
+  tab.click("Warnings")
+  click_push(tab, "G counterclockwise from column 1, row 5")
+  play(tab, "right left h")
+  expect becomes_true(10s, () => tab.is_visible("Way back"))
+  tab.click("Way back")
+  expect report(tab) == "The concierge is thinking…" and score(tab)[0] == "2"
+  tab.press("up")
+  wait(10s)
+  expect score(tab)[0] == "1" and report(tab) == took_back
+}
+
+test "it works by a tap, and a double click takes back just one push" {
+  set_time_limit(120s)
+  tab = open_floor(3)
+  tab.set_reduced_motion(true)
+  play(tab, "up right")
+  tab.double_click("Push door A counterclockwise from column 2, row 1")
+  wait(1s)
+  expect score(tab)[0] == "1" and report(tab) == took_back
+  tab.tap("Push door A counterclockwise from column 1, row 1")
+  expect score(tab)[0] == "0" and report(tab) == took_back
 }
