@@ -144,6 +144,15 @@ test "the help explains the warnings, the way back and its key" {
   expect tab.texts(css("dialog .keys")).join("").replace(" ", "").ends_with("WaybackB")
 }
 
+test "the help says when pushing a door back counts as an Undo" {
+  tab = open_hotel()
+  tab.click("How to play")
+  expect tab.has_text(
+    css("dialog"),
+    "back counts as an Undo, if that puts everything where it was.",
+  )
+}
+
 test "the button of the floor that's open restarts it only once it's cleared, and Undo goes back" {
   tab = open_floor(2)
   press_all(tab, "down")

@@ -18,7 +18,7 @@ pub view Help(on.close) {
       <button class="icon" aria-label="Close" on.click={on.close()}><Icon name={icons.x}/></button>
     </header>
     <p>
-      "You're the bellhop. Get each guest and suitcase to the elevator of the same color, in as few pushes as you can. Walking is free."
+      "You're the bellhop. Get each guest and suitcase to the elevator of the same color, in as few pushes as you can. Walking is free. Pushing the same door straight back counts as an Undo, if that puts everything where it was."
     </p>
     <div class="lessons">
       <Lesson title="Push" drawing={"@ S\n ┼\n. 1"}>
