@@ -124,3 +124,13 @@ test "a push that Undo has forgotten can't be taken back" {
   expect (game.now.pushes, game.past.size, game.future.size) == (1, 0, 1000)
   expect game.go(:west) is :pushed(_) and game.now.pushes == 2
 }
+
+test "a push that Redo brought back can be taken back, wherever he had walked to before Redo" {
+  var game = Game((try floors.numbered(8)).lobby())
+  expect game.go(:west) == :walked and game.go(:south) is :pushed(_)
+  game.undo()
+  expect game.go(:east) == :walked
+  game.redo()
+  expect game.go(:north) is :took_back(_) and game.now.pushes == 0
+  expect game.now.lobby.bellhop == Cell { x: 1, y: 0 }
+}
