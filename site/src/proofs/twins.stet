@@ -247,7 +247,6 @@ proof fn a_move_keeps_a_hopeless_twin(one: Lobby, twin: Lobby, after: Lobby) {
     twins_react_alike(one, twin, heading, turns, after)
     spec next = pushed(one, heading, turns)
     twins_end_alike(one, twin, heading, turns, next, after)
-    prove pushes_to(one, heading, next)
     a_move_stays_hopeless(one, next)
   }
 }
