@@ -5,10 +5,12 @@ import ./lobby { Lobby }
 import ./reach { Push }
 import ./words
 
-const arrow = "M0 -50L14 -32L0 -36L-14 -32Z"
+// An arrow keeps to its own target, outline and all, even once it has grown. Any part that crossed
+// the middle of the wing, at -50, could lie under the target of the arrow on the other side.
+const arrow = "M0 -48L14 -31L0 -35L-14 -31Z"
 
 // One whose push would jam has run into a bar.
-const barred_arrow = "M-16 -48H16V-40H2L11 -26H-11L-2 -40H-16Z"
+const barred_arrow = "M-16 -48H16V-40H2L11 -28H-11L-2 -40H-16Z"
 
 // They're muted while there are marks to read. Their keys are prevented, or else the one that
 // clears a floor with reduced motion would go on to press the ending's button.
