@@ -161,3 +161,53 @@ test "once Undo has forgotten every step that would do, it restarts, and that ca
   press_all(tab, "z")
   expect score(tab)[0] == "1001" and notice(tab) == hopeless_notice
 }
+
+// From a step beside the start of each of these, a search takes longer than the concierge will.
+const par_six = "/#plan=jjbbbbffbbfbhdchhclhcjbbnfcfbcnjcldbkgieeokanogqgca"
+const par_seven = "/#plan=ldclhcdhcjfbffcnfbhhcfjbbfcddbhdbfbbjjbnjbmikcgqkgnmea"
+
+fn open_link(address: Str) -> BrowserTab {
+  tab = open_hotel(address: address)
+  expect becomes_true(10s, () => tab.count(css(".waiting")) == 0)
+  tab
+}
+
+fn ask_for_hint(tab: BrowserTab) {
+  tab.press("h")
+  expect becomes_true(10s, () => report(tab) != thinking)
+}
+
+test "after a restart and a walk, a hint finds par, and B doesn't go back into the game before" {
+  set_time_limit(120s)
+  tab = open_link(par_six)
+
+  // The unasked checks would take most of the time.
+  tab.click("Warnings")
+  press_all(tab, "up down down down")
+  expect score(tab)[0] == "2"
+  press_all(tab, "r right")
+  ask_for_hint(tab)
+  said = report(tab)
+  expect not is_offered(tab)
+  press_all(tab, "b")
+  expect score(tab)[0] == "0" and bellhop(tab) == (5.0, 2.0) and report(tab) == said
+  expect said.ends_with("You can finish in 6 pushes.") and tab.count(css(".hinted")) == 1
+  press_all(tab, "z")
+  expect score(tab)[0] == "2"
+}
+
+test "after a walk from the start, following the hints clears the floor at par" {
+  set_time_limit(120s)
+  tab = open_link(par_seven)
+  tab.click("Warnings")
+  press_all(tab, "down")
+  for left in reverse 1..=7 {
+    ask_for_hint(tab)
+    expect report(tab).ends_with("You can finish in {left.with_noun("push", "pushes")}.")
+    expect not is_offered(tab)
+    tab.click(css(".hinted"))
+    wait(4s)
+  }
+
+  expect tab.is_visible("Cleared in 7 pushes. It can't be done in fewer.")
+}
