@@ -68,6 +68,22 @@ pub type Game {
   claim is_reached(@start.lobby, @now)
   claim every position in @past { is_reached(@start.lobby, position) }
   claim every position in @future { is_reached(@start.lobby, position) }
+  claim @now.pushes >= 0 and counts_lead_to(@past, @now) and counts_lead_from(@now, @future)
+
+// A step adds one push to the count, unless it's a restart.
+spec fn counts_on(before: Position, after: Position) -> Bool {
+  before.pushes >= 0 and (after.pushes == before.pushes + 1 or after.pushes == 0)
+}
+
+spec fn counts_lead_to(past: [Position], now: Position) -> Bool {
+  (if past.last() is some(earlier) { counts_on(earlier, now) })
+    and every i in 1..past.size { counts_on(past[i - 1], past[i]) }
+}
+
+spec fn counts_lead_from(now: Position, future: [Position]) -> Bool {
+  (if future.last() is some(later) { counts_on(now, later) })
+    and every i in 1..future.size { counts_on(future[i], future[i - 1]) }
+}
 
 // Whatever was taken back along the way, nobody clears a floor in fewer pushes than it needs.
 pub proof fn no_game_beats_par(game: Game, par: Int) {
@@ -137,9 +153,9 @@ pub fn Game.go(edit self, heading: Heading, may_take_back: Bool = true) -> Outco
   match pushed.push(heading) {
     some(:turns(turns)) => {
       if may_take_back and @take_back(turns[0], pushed) { return :took_back(turns) }
-      before = replace(edit @now, Position { lobby: pushed, pushes: @now.pushes + 1 })
-      proof a_move_reaches(@start.lobby, before, @now)
-      @record(before, :push(before.lobby.bellhop.x, before.lobby.bellhop.y, heading))
+      next = Position { lobby: pushed, pushes: @now.pushes + 1 }
+      proof a_move_reaches(@start.lobby, @now, next)
+      @step_to(next, :push(@now.lobby.bellhop.x, @now.lobby.bellhop.y, heading))
       :pushed(turns)
     }
     some(:jam(jam)) => :jammed(jam)
@@ -212,13 +228,13 @@ pub fn Game.walk_to(edit self, cell: Cell) -> Bool {
   true
 }
 
-fn Game.record(edit self, take before: Position, move: Move) {
-  proved require is_reached(@start.lobby, before)
+fn Game.step_to(edit self, take next: Position, move: Move) {
+  proved require is_reached(@start.lobby, next) and counts_on(@now, next)
 
   @moves.truncate(@moves.size - @future.size)
   @moves.push(move)
   @future.clear()
-  @past.push(before)
+  @past.push(replace(edit @now, next))
   if @past.size > max_undo_steps {
     _ = @past.remove(0)
 
@@ -273,7 +289,7 @@ pub fn Game.restart(edit self) {
   claim @start == old @start
 
   proof the_start_is_reached(@start)
-  if @can_restart() { @record(replace(edit @now, @start), :restart) }
+  if @can_restart() { @step_to(@start, :restart) }
 }
 
 // Undo would go back to `before`, and on through its steps, and there's nothing to redo.

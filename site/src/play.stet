@@ -61,6 +61,9 @@ tested claim if @hint is some(push) { reach.pushes(@lobby).has(push) }
 tested claim if @lobby.is_cleared() { @game.now.pushes >= @floor.par }
 tested claim @game.start.lobby == @floor.lobby()
 
+// A floor is only played once the concierge has cleared it, and walking spoils nothing.
+tested claim if @is_stumped { @game.now.pushes > 0 }
+
 task animate {
   run while not @reel.is_idle()
 
@@ -199,7 +202,7 @@ pub action go_back() {
   skip if running
 
   @report = ""
-  count = await way_back.count_steps(@game.past)
+  count = await way_back.count_steps(@game)
   if count is some(undos) {
     for _ in 0..undos { @game.undo() }
     save()

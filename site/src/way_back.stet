@@ -1,16 +1,23 @@
 // Finds the latest of Undo's steps that the floor can be cleared from.
 import ./concierge
-import ./game { Position, is_play }
+import ./game { Game, Position, is_play }
 import ./grid { Heading }
 import ./lobby { Lobby, is_step }
 import ./reach { Push }
 import ./solver { cannot_be_cleared, clears }
 
-// How many times to press Undo, or none if no step will do. Undo goes to the last of `past`.
-pub fn count_steps(take past: List<Position>) -> Int? {
-  spec steps = old past
+// How many times to press Undo, or none if no step will do, so that it has to restart.
+pub fn count_steps(take game: Game) -> Int? {
+  spec steps = (old game).past
   claim if result is some(count) {
     1 <= count <= steps.size and will_do(steps[steps.size - count])
+  }
+
+  // Either way Pushes goes down, and each press of Undo takes back one push.
+  spec pushes = (old game).now.pushes
+  claim match result {
+    some(count) => steps[steps.size - count].pushes == pushes - count
+    none => pushes > 0
   }
 
   // A step is only passed over once the concierge has been asked about it, and has found no way.
@@ -23,10 +30,10 @@ pub fn count_steps(take past: List<Position>) -> Int? {
 
   // Someone who's lost comes back to the same lobby again and again.
   var tried = Set<Lobby>()
-  for at, step in reverse past {
-    if step.pushes == 0 { return past.size - at }
+  for at, step in reverse game.past {
+    if step.pushes == 0 { return game.past.size - at }
     if tried.has(step.lobby) { continue }
-    if await concierge.think(step.lobby) is some(:route(_)) { return past.size - at }
+    if await concierge.think(step.lobby) is some(:route(_)) { return game.past.size - at }
     tried.add(step.lobby)
 
     // A short search doesn't wait for a frame, but a thousand of them would freeze the page.
