@@ -1,4 +1,5 @@
 // Runs the solver between frames, so that the page never freezes while it thinks.
+import ./game { Game }
 import ./lobby { Lobby }
 import ./solver { Answer, Search }
 
@@ -18,4 +19,15 @@ pub fn think(take lobby: Lobby) -> Answer? {
   }
 
   none
+}
+
+// How long a search takes depends on where the bellhop stands. Until he has pushed, it's made from
+// the floor's start, where it's known to end in time.
+pub fn hint_for(take game: Game) -> Answer? {
+  claim if result is some(answer) { solver.is_right((old game).now.lobby, answer) }
+
+  if game.now.pushes > 0 { return await think(game.now.lobby) }
+  answer = try await think(game.start.lobby)
+  proof solver.walking_keeps_the_answer((old game).start.lobby, (old game).now, answer)
+  answer
 }

@@ -159,7 +159,7 @@ pub action ask_for_hint() {
 
   if @lobby.is_cleared() { return }
   advise(thinking)
-  answer = await concierge.think(@lobby)
+  answer = await concierge.hint_for(@game)
   @hint = if answer is some(:route(route)) { route.first() } else { none }
   if answer is not some(:route(_)) { @is_stumped = true }
   advise(words.hint_report(answer, @lobby))
@@ -201,6 +201,7 @@ pub fn restart() {
 pub action go_back() {
   skip if running
 
+  if @game.now.pushes == 0 { return }
   @report = ""
   count = await way_back.count_steps(@game)
   if count is some(undos) {

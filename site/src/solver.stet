@@ -9,6 +9,7 @@ import ./reach { Push, can_reach, walk_end }
 
 part proofs/twins
 part proofs/search
+part proofs/walking
 
 pub type Answer = route(List<Push>) | hopeless
 
@@ -105,6 +106,20 @@ pub spec fn is_right(start: Lobby, answer: Answer) -> Bool {
   match answer {
     :route(route) => clears(start, route) and needs_at_least(start, route.size)
     :hopeless => cannot_be_cleared(start)
+  }
+}
+
+// With no pushes made he has only walked, and can walk back to the start.
+pub proof fn walking_keeps_the_answer(start: Lobby, now: Position, answer: Answer) {
+  require game.is_reached(start, now) and now.pushes == 0 and is_right(start, answer)
+  claim is_right(now.lobby, answer)
+
+  prove every play: Play {
+    if is_play(start, play.positions) and play.positions.last() == now {
+      is_right(now.lobby, answer)
+    }
+  } by {
+    a_play_keeps_the_answer(start, play.positions, play.positions.size - 1, answer)
   }
 }
 

@@ -8,6 +8,7 @@ import ./solver { cannot_be_cleared, clears }
 
 // How many times to press Undo, or none if no step will do, so that it has to restart.
 pub fn count_steps(take game: Game) -> Int? {
+  proved require game.now.pushes > 0
   spec steps = (old game).past
   claim if result is some(count) {
     1 <= count <= steps.size and will_do(steps[steps.size - count])
@@ -31,6 +32,10 @@ pub fn count_steps(take game: Game) -> Int? {
   // Someone who's lost comes back to the same lobby again and again.
   var tried = Set<Lobby>()
   for at, step in reverse game.past {
+    invariant if at < steps.size {
+      steps[at].pushes == pushes - (steps.size - at) and steps[at].pushes > 0
+    }
+
     if step.pushes == 0 { return game.past.size - at }
     if tried.has(step.lobby) { continue }
     if await concierge.think(step.lobby) is some(:route(_)) { return game.past.size - at }

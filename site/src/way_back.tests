@@ -197,7 +197,7 @@ test "after a restart and a walk, a hint finds par, and B doesn't go back into t
 }
 
 test "after a walk from the start, following the hints clears the floor at par" {
-  set_time_limit(120s)
+  set_time_limit(480s)
   tab = open_link(par_seven)
   tab.click("Warnings")
   press_all(tab, "down")

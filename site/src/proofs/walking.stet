@@ -1,0 +1,95 @@
+// A step can be taken back for free, so an answer that's right before one is right after it.
+part of solver
+
+proof fn a_step_keeps_the_reach(before: Lobby, heading: Heading, after: Lobby, steps: [Heading]) {
+  require is_step(before, heading, after)
+  claim if walk_end(before, steps) is some(cell) { can_reach(after, cell) }
+
+  if steps.size == 0 {
+    reach.walking_reaches(after, [], after.bellhop)
+    reach.a_step_reaches(after, after.bellhop, heading.reversed())
+  } else if walk_end(before, steps) is not none
+      and walk_end(before, steps[..steps.size - 1]) is some(from) {
+    a_step_keeps_the_reach(before, heading, after, steps[..steps.size - 1])
+    reach.a_step_reaches(after, from, steps[steps.size - 1])
+  }
+}
+
+proof fn a_step_keeps_a_route(
+  before: Lobby,
+  heading: Heading,
+  after: Lobby,
+  route: [Push],
+  end: Lobby,
+) {
+  require is_step(before, heading, after) and route.size > 0 and leads_to(before, route, end)
+  claim leads_to(after, route, end)
+
+  spec earlier = route[..route.size - 1]
+  if route.size == 1 {
+    prove every walk: reach.Walk {
+      if walk_end(before, walk.steps) == route[0].from { can_reach(after, route[0].from) }
+    } by {
+      a_step_keeps_the_reach(before, heading, after, walk.steps)
+    }
+
+    prove leads_to(after, earlier, after) and is_walk_and_push(after, route[0], end)
+  } else {
+    prove every between: Lobby {
+      if leads_to(before, earlier, between) { leads_to(after, earlier, between) }
+    } by {
+      a_step_keeps_a_route(before, heading, after, earlier, between)
+    }
+  }
+}
+
+proof fn no_play_is_shorter(start: Lobby, pushes: Int, positions: [Position]) {
+  require needs_at_least(start, pushes) and is_play(start, positions)
+  claim every now in positions { not now.lobby.is_cleared() or now.pushes >= pushes }
+}
+
+proof fn a_step_keeps_the_answer(before: Lobby, heading: Heading, after: Lobby, answer: Answer) {
+  require is_step(before, heading, after) and is_right(before, answer)
+  claim is_right(after, answer)
+
+  :route(route) = answer else {
+    a_move_stays_hopeless(before, after)
+    return
+  }
+
+  if route.size == 0 {
+    prove leads_to(after, route, after)
+  } else {
+    prove every end: Lobby {
+      if leads_to(before, route, end) { leads_to(after, route, end) }
+    } by {
+      a_step_keeps_a_route(before, heading, after, route, end)
+    }
+  }
+
+  prove every play: Play {
+    if is_play(after, play.positions) {
+      every now in play.positions { not now.lobby.is_cleared() or now.pushes >= route.size }
+    }
+  } by {
+    no_play_is_shorter(before, route.size, [Position { lobby: before }] + play.positions)
+  }
+}
+
+proof fn a_play_keeps_the_answer(start: Lobby, positions: [Position], at: Int, answer: Answer) {
+  require is_play(start, positions) and 0 <= at < positions.size and is_right(start, answer)
+  claim positions[at].pushes >= 0
+  claim if positions[at].pushes == 0 { is_right(positions[at].lobby, answer) }
+
+  if at == 0 { return }
+  a_play_keeps_the_answer(start, positions, at - 1, answer)
+  spec before = positions[at - 1].lobby
+  spec after = positions[at].lobby
+  if positions[at].pushes == 0 {
+    prove every heading: Heading {
+      if is_step(before, heading, after) { is_right(after, answer) }
+    } by {
+      a_step_keeps_the_answer(before, heading, after, answer)
+    }
+  }
+}
