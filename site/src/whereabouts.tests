@@ -1,5 +1,6 @@
 // Tests that a tab keeps its place in the hotel.
 import test_tabs { BrowserTab, css, wait }
+import ./floors
 import ./steps { click_floor, open_floor, open_hotel, press_all, score }
 
 with test_tabs
@@ -39,4 +40,103 @@ test "a reload stays on the board, or on my design until another tab changes tha
   other.click("Clear")
   tab.reload()
   expect heading(tab) == board and tab.count(css("[data-door]")) == 0
+}
+
+table Design | code: Str            | par: Str {
+  first      | "hddffbjfckeoegieea" | "3"
+  one_door   | "bbhaaacaiaco"       | "2"
+}
+
+type Number = Int where it == 1 or it == 3
+type Haunt = numbered(Number) | board | own(Design)
+type Event = open(Number) | board | play | redraw | push | reload | change_tabs | new_tab
+type Events = List<Event> where it.size <= 10
+
+// A tab, and what it should be showing.
+data Visitor { tab: BrowserTab, place: Haunt, has_pushed: Bool = false }
+
+// What the tabs share. `begun` has the floors that have an attempt, and `design_begun` floor 13's.
+data Hotel {
+  last_opened: Number = 1,
+  draft: Design = :first,
+  begun: Set<Int> = Set(),
+  design_begun: Design? = none,
+}
+
+fn Visitor.come_to(edit self, place: Haunt, hotel: Hotel) {
+  @place = if place is :own(design) and design != hotel.draft { :board } else { place }
+  @has_pushed = match @place {
+    :numbered(number) => hotel.begun.has(number)
+    :board => false
+    :own(design) => hotel.design_begun == design
+  }
+}
+
+fn Visitor.push_once(edit self, edit hotel: Hotel) {
+  if @has_pushed { return }
+  match @place {
+    :numbered(number) => hotel.begun.add(number)
+    :board => return
+    :own(design) => hotel.design_begun = design
+  }
+
+  @tab.press("right")
+  @has_pushed = true
+}
+
+fn Visitor.expect_in_place(self) {
+  match @place {
+    :numbered(number) => { expect heading(@tab) == floors.numbered(number)?.name }
+    :board => { expect heading(@tab) == board }
+    :own(design) => {
+      expect @tab.has_text(css(".story"), "your own design") and score(@tab)[1] == design.par
+    }
+  }
+
+  if @place != :board {
+    expect score(@tab)[0] == if @has_pushed { "1" } else { "0" }
+  }
+}
+
+test "whatever two tabs do, each keeps its own place and its attempt" (events: Events) {
+  set_time_limit(120s)
+  var hotel = Hotel {}
+  var other = Visitor { tab: open_hotel(), place: :numbered(1) }
+  var visitor = Visitor { tab: open_hotel(), place: :numbered(1) }
+  for event in events + [:reload, :change_tabs, :reload] {
+    tab = visitor.tab
+    match event {
+      :open(number) => {
+        click_floor(tab, number)
+        hotel.last_opened = number
+        if visitor.place != :numbered(number) { visitor.come_to(:numbered(number), hotel) }
+      }
+      :board => {
+        go_to_board(tab)
+        visitor.come_to(:board, hotel)
+      }
+      :play => {
+        go_to_board(tab)
+        tab.click("Play")
+        visitor.come_to(:own(hotel.draft), hotel)
+      }
+      :redraw => {
+        hotel.draft = if hotel.draft == :first { :one_door } else { :first }
+        tab.store(:local, "draft", "\"{hotel.draft.code}\"")
+      }
+      :push => visitor.push_once(edit hotel)
+      :reload => {
+        tab.reload()
+        visitor.come_to(copy visitor.place, hotel)
+      }
+      :change_tabs => other = replace(edit visitor, other)
+      :new_tab => {
+        tab.close()
+        visitor.tab = open_hotel()
+        visitor.come_to(:numbered(hotel.last_opened), hotel)
+      }
+    }
+
+    visitor.expect_in_place()
+  }
 }
