@@ -45,7 +45,11 @@ view Page() {
         :lobby => <Stage/>
         :drawing_board => <DrawingBoard/>
         :waiting_room => <p class="story waiting" role="status">
-          "The concierge is inspecting the floor that you were sent…"
+          if lift.destination is :own_design(_) {
+            "The concierge is inspecting your design…"
+          } else {
+            "The concierge is inspecting the floor that you were sent…"
+          }
         </p>
       }
     </main>

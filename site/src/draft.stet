@@ -77,6 +77,8 @@ fn keep(take steps: Steps) {
   if not @saved.has_failed { @saved_steps.set(@steps) }
 }
 
+pub const own_story = "This one is your own design. Press 13 to go back to the drawing board."
+
 pub type Verdict = pending | lacks(Lack) | hopeless | too_hard | sound(Floor)
 
 // A floor can only be played once it has been solved, since that's where its par comes from.

@@ -21,10 +21,7 @@ pub view DrawingBoard() {
     restart on draft.design
 
     @verdict = :pending
-    @verdict = await draft.inspect(
-      draft.design,
-      "This one is your own design. Press 13 to go back to the drawing board.",
-    )
+    @verdict = await draft.inspect(draft.design, draft.own_story)
   }
 
   <section class="drafting">

@@ -9,9 +9,10 @@ import ./reach { Push }
 import ./reel { Beat, Reel, beats_of }
 import ./sound
 import ./way_back
+import ./whereabouts
 import ./words
 
-pub var floor = floors.numbered(progress.ledger.floor) else floors.all[0]
+pub var floor = whereabouts.place.numbered_floor()
 pub var game = cloakroom.collect(@floor)
 
 // This goes up whenever the position changes by more than a walk.

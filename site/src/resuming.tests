@@ -180,9 +180,9 @@ test "attempts never take the room that a result or the design needs" {
   tab.click("Floor 13, build your own")
   tab.click("Corner 7, 5")
   tab.reload()
-  expect score(tab) == ["0", "2", "2"]
-  tab.click("Floor 13, build your own")
   expect tab.count(css("[data-door]")) == 4
+  click_floor(tab, 1)
+  expect score(tab) == ["0", "2", "2"]
 }
 
 test "a refused link goes back to a floor that was left cleared, and finds it at its start" {
@@ -229,6 +229,7 @@ test "results and a design from before there were attempts open as they did" {
   tab = open_hotel()
   tab.store(:local, "ledger", `{"best":[[1,2],[7,8]],"floor":7}`)
   tab.store(:local, "draft", `"bbhaaacaiaco"`)
+  tab.store(:session, "place", none)
   tab.reload()
   expect score(tab) == ["0", "6", "8"] and tab.texts(css(".total")) == ["5 of 45 stars"]
   play_draft(tab)
@@ -255,7 +256,7 @@ test "however a floor is left, in either of two tabs, it opens as its last move 
   set_time_limit(120s)
   var other = Player { tab: open_hotel(), floor: 1, game: fresh(1) }
   var player = Player { tab: open_floor(5), floor: 5, game: fresh(5) }
-  var kept = Map<Int, Game>(), last_opened = 5
+  var kept = Map<Int, Game>()
   for event in events + [:reload] {
     match event {
       :move(move) => {
@@ -269,7 +270,6 @@ test "however a floor is left, in either of two tabs, it opens as its last move 
       }
       :open(floor) if floor == player.floor => {
         click_floor(player.tab, floor)
-        last_opened = floor
         if player.game.now.lobby.is_cleared() {
           player.game.restart()
           kept[floor] = player.game
@@ -278,16 +278,11 @@ test "however a floor is left, in either of two tabs, it opens as its last move 
       :open(floor) | :open_by_way_of_board(floor) => {
         if event is :open_by_way_of_board(_) { player.tab.click("Floor 13, build your own") }
         click_floor(player.tab, floor)
-        last_opened = floor
         player = Player { ..player, floor, game: kept.get(floor) else fresh(floor) }
       }
       :reload => {
         player.tab.reload()
-        player = Player {
-          ..player,
-          floor: last_opened,
-          game: kept.get(last_opened) else fresh(last_opened),
-        }
+        player.game = kept.get(player.floor) else fresh(player.floor)
       }
       :change_tabs => other = replace(edit player, other)
     }

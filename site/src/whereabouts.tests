@@ -140,3 +140,35 @@ test "whatever two tabs do, each keeps its own place and its attempt" (events: E
     visitor.expect_in_place()
   }
 }
+
+test "a reload on my design waits for its par, and leaving the waiting room is final" {
+  set_time_limit(120s)
+  tab = open_hotel()
+
+  // This is the Penthouse, which takes the concierge many frames.
+  tab.store(:local, "draft", `"bbhjbhddchddffbdhchhcbjbjjccapcejegqgiikiackkkko"`)
+  go_to_board(tab)
+  wait(5s)
+  tab.click("Play")
+  tab.reload()
+  expect tab.is_visible("The concierge is inspecting your design…")
+  leaves = each(true, false)
+  if leaves { click_floor(tab, 1) }
+  wait(5s)
+  expect heading(tab) == if leaves { "The Front Door" } else { missing }
+}
+
+test "a place that's damaged, or that there was no room for, gives the floor last opened" {
+  tab = open_floor(3)
+  _ = open_floor(7)
+  if each(none, some("nonsense"), some(`{"numbered":77}`)) is some(damaged) {
+    tab.store(:session, "place", damaged)
+  } else {
+    tab.set_storage_full(true)
+    go_to_board(tab)
+    expect tab.count(css(".toast")) == 0
+  }
+
+  tab.reload()
+  expect heading(tab) == "The Tea Room"
+}
