@@ -42,6 +42,25 @@ test "a reload stays on the board, or on my design until another tab changes tha
   expect heading(tab) == board and tab.count(css("[data-door]")) == 0
 }
 
+const par_five = "/#plan=hddffdjfckeoegieea"
+
+test "Back reopens a friend's floor that was left, and Forward leaves it again" {
+  tab = open_floor(5)
+  tab.visit(par_five)
+  press_all(tab, "down")
+  click_floor(tab, 7)
+  tab.back()
+  expect heading(tab) == missing and score(tab)[..2] == ["1", "5"] and tab.address() == par_five
+  tab.forward()
+  expect heading(tab) == "The Tea Room" and tab.address() == "/"
+  tab.visit("/#plan=lhcjjhnjbkgqmgkika")
+  press_all(tab, "up")
+  tab.press("enter")
+  expect heading(tab) == board
+  tab.back()
+  expect heading(tab) == missing and score(tab)[..2] == ["0", "1"]
+}
+
 table Design | code: Str            | par: Str {
   first      | "hddffbjfckeoegieea" | "3"
   one_door   | "bbhaaacaiaco"       | "2"
