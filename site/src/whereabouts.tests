@@ -67,12 +67,33 @@ table Design | code: Str            | par: Str {
 }
 
 type Number = Int where it == 1 or it == 3
-type Haunt = numbered(Number) | board | own(Design)
-type Event = open(Number) | board | play | redraw | push | reload | change_tabs | new_tab
+type Haunt = numbered(Number) | board | own(Design) | sent(Design)
+
+type Event =
+  | open(Number)
+  | board
+  | play
+  | redraw
+  | push
+  | reload
+  | change_tabs
+  | new_tab
+  | link(Design)
+  | damaged_link
+  | back
+  | forward
+
 type Events = List<Event> where it.size <= 10
 
-// A tab, and what it should be showing.
-data Visitor { tab: BrowserTab, place: Haunt, has_pushed: Bool = false }
+// A tab, and what it should be showing. Each address in its history has a design's link, or none.
+data Visitor {
+  tab: BrowserTab,
+  place: Haunt = :numbered(1),
+  has_pushed: Bool = false,
+  last_outside_link: Haunt = :numbered(1),
+  history: List<Design?> = [none],
+  at: Int = 0,
+}
 
 // What the tabs share. `begun` has the floors that have an attempt, and `design_begun` floor 13's.
 data Hotel {
@@ -84,11 +105,35 @@ data Hotel {
 
 fn Visitor.come_to(edit self, place: Haunt, hotel: Hotel) {
   @place = if place is :own(design) and design != hotel.draft { :board } else { place }
+  if @place is not :sent(_) { @last_outside_link = @place }
   @has_pushed = match @place {
     :numbered(number) => hotel.begun.has(number)
     :board => false
-    :own(design) => hotel.design_begun == design
+    :own(design) | :sent(design) => hotel.design_begun == design
   }
+}
+
+fn Visitor.add_address(edit self, link: Design?) {
+  @history.truncate(@at + 1)
+  @history.push(link)
+  @at += 1
+}
+
+fn Visitor.leave_any_link(edit self) {
+  if @history[@at] is not none { @add_address(none) }
+}
+
+fn Visitor.go_through_history(edit self, to: Int, edit hotel: Hotel) {
+  link = @history.get(to) else return
+  if to < @at { @tab.back() } else { @tab.forward() }
+  if link is some(design) {
+    if link != @history[@at] { @come_to(:sent(design), hotel) }
+  } else if @history[@at] is not none {
+    @come_to(copy @last_outside_link, hotel)
+    if @place is :numbered(number) { hotel.last_opened = number }
+  }
+
+  @at = to
 }
 
 fn Visitor.push_once(edit self, edit hotel: Hotel) {
@@ -96,7 +141,7 @@ fn Visitor.push_once(edit self, edit hotel: Hotel) {
   match @place {
     :numbered(number) => hotel.begun.add(number)
     :board => return
-    :own(design) => hotel.design_begun = design
+    :own(design) | :sent(design) => hotel.design_begun = design
   }
 
   @tab.press("right")
@@ -107,23 +152,27 @@ fn Visitor.expect_in_place(self) {
   match @place {
     :numbered(number) => { expect heading(@tab) == floors.numbered(number)?.name }
     :board => { expect heading(@tab) == board }
-    :own(design) => {
-      expect @tab.has_text(css(".story"), "your own design") and score(@tab)[1] == design.par
+    :own(design) | :sent(design) => {
+      expect @tab.has_text(css(".story"), "your own design") == (@place is :own(_))
+      expect score(@tab)[1] == design.par
     }
   }
+
+  expect @tab.address() == if @history[@at] is some(link) { "/#plan={link.code}" } else { "/" }
 
   if @place != :board {
     expect score(@tab)[0] == if @has_pushed { "1" } else { "0" }
   }
 }
 
-test "whatever two tabs do, each keeps its own place and its attempt" (events: Events) {
+test "whatever two tabs do, each keeps its own place, its attempt and its links" (events: Events) {
   set_time_limit(120s)
   var hotel = Hotel {}
-  var other = Visitor { tab: open_hotel(), place: :numbered(1) }
-  var visitor = Visitor { tab: open_hotel(), place: :numbered(1) }
-  for event in events + [:reload, :change_tabs, :reload] {
+  var other = Visitor { tab: open_hotel() }
+  var visitor = Visitor { tab: open_hotel() }
+  for event in events + [:reload, :back, :forward, :change_tabs, :reload] {
     tab = visitor.tab
+    if event is :open(_) | :board | :play { visitor.leave_any_link() }
     match event {
       :open(number) => {
         click_floor(tab, number)
@@ -151,9 +200,22 @@ test "whatever two tabs do, each keeps its own place and its attempt" (events: E
       :change_tabs => other = replace(edit visitor, other)
       :new_tab => {
         tab.close()
-        visitor.tab = open_hotel()
+        visitor = Visitor { tab: open_hotel() }
         visitor.come_to(:numbered(hotel.last_opened), hotel)
       }
+      :link(design) => if visitor.history[visitor.at] != design {
+        tab.visit("/#plan={design.code}")
+        visitor.add_address(design)
+        visitor.come_to(:sent(design), hotel)
+      }
+
+      // It leaves a lobby as it is. From the board it goes back to one, which has its own test.
+      :damaged_link => if visitor.place != :board {
+        tab.visit("/#plan=bbhaa")
+        visitor.add_address(none)
+      }
+      :back => visitor.go_through_history(visitor.at - 1, edit hotel)
+      :forward => visitor.go_through_history(visitor.at + 1, edit hotel)
     }
 
     visitor.expect_in_place()
