@@ -51,7 +51,7 @@ pub fn go_to_drawing_board() {
 fn arrive(next: Screen) {
   @screen = next
   whereabouts.move_to(@shown else panic("nobody stays in the waiting room"))
-  links.forget()
+  links.leave()
 
   // On a phone, the elevator's panel is below the rest.
   Window.scroll_to("top")
@@ -59,9 +59,10 @@ fn arrive(next: Screen) {
 
 // Catches up after a load, or a change of address that the browser has made.
 task travel {
-  restart on @destination
+  restart on links.code, @destination
 
-  if @shown == @destination { return }
+  if links.code is not none { whereabouts.enter_link() } else if @shown == @destination { return }
+
   match copy @destination {
     :numbered(_) => go_to(@destination.numbered_floor())
     :drawing_board => go_to_drawing_board()
@@ -87,6 +88,10 @@ fn follow_link(code: Str) {
   :sound(floor) = verdict
     else return refuse("The concierge couldn't clear the floor in that link, so it stays shut.")
   open_design(floor, :sent_design(code))
+
+  // Back first scrolls to where the floor was left, which on a phone is the elevator's panel.
+  _ = await Window.next_frame()
+  Window.scroll_to("top")
 }
 
 fn inspect(take design: Blueprint, story: Str) -> Verdict {
@@ -106,5 +111,6 @@ fn refuse(reason: Str) {
 
   // The floor that was open before is opened again, since it may have been left cleared.
   if @screen != :lobby { play.open(play.floor) }
+  links.forget()
   arrive(:lobby)
 }

@@ -9,7 +9,12 @@ const prefix = "plan="
 // The code of the design in the page's own address.
 pub live code: Text? = router.fragment().strip_prefix(prefix).map(rest => Text(rest))
 
-// Takes the design out of the address, so that a reload doesn't go back to it.
+// Takes the design out of the address, so that Back returns to it but a reload doesn't.
+pub fn leave() {
+  if @code is not none { router.push("/") }
+}
+
+// Takes it out of the tab's history too.
 pub fn forget() {
   if @code is not none { router.replace("/") }
 }

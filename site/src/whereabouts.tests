@@ -61,6 +61,43 @@ test "Back reopens a friend's floor that was left, and Forward leaves it again" 
   expect heading(tab) == missing and score(tab)[..2] == ["0", "1"]
 }
 
+test "a refused link leaves a friend's floor open, through a reload, and Back still leaves it" {
+  tab = open_floor(5)
+  tab.visit(par_five)
+  press_all(tab, "down")
+  tab.visit("/#plan={each("bbhaa", "bbhjjhaaacaikko")}")
+  for _ in 0..2 {
+    expect heading(tab) == missing and score(tab)[..2] == ["1", "5"] and tab.address() == "/"
+    tab.reload()
+  }
+
+  tab.back()
+  expect heading(tab) == missing and tab.address() == par_five
+  tab.back()
+  expect heading(tab) == "The Triangle Bar"
+}
+
+test "on a phone, Back shows the friend's floor, and not the panel that it was left by" {
+  set_time_limit(120s)
+  tab = open_hotel(address: par_five)
+  tab.resize(375, 553)
+  click_floor(tab, 16)
+  tab.back()
+  wait(1s)
+  expect heading(tab) == missing and tab.bounding_box(css("h1")).y >= 0.0
+}
+
+test "a page that Back wakes up goes to where the tab has been since" {
+  tab = open_floor(5)
+  tab.hide()
+  for key in ["place", "place-outside-link"] {
+    tab.store(:session, key, `{"numbered":7}`, is_heard: false)
+  }
+
+  tab.show()
+  expect heading(tab) == "The Tea Room"
+}
+
 table Design | code: Str            | par: Str {
   first      | "hddffbjfckeoegieea" | "3"
   one_door   | "bbhaaacaiaco"       | "2"
