@@ -127,3 +127,15 @@ test "a preview's warning is on the screen, and clear of the notice and the word
   expect notice(tab) == hopeless_notice and fits(warning, width, height)
   expect others.filter(box => box.overlaps(warning)) == []
 }
+
+test "on a short phone held upright, a jam's words, the notice, Way back and the buttons all show" {
+  set_time_limit(120s)
+  tab = open_sized(375, 553)
+  click_floor(tab, 14)
+  lobby = tab.bounding_box(css(".room > svg"))
+  for key in "up right up left down down".words() { tab.press(key) }
+  wait(500ms)
+  expect report(tab).starts_with("Jammed!") and notice(tab) == hopeless_notice
+  expect_apart_on_screen(tab, 375, 553)
+  expect tab.bounding_box(css(".room > svg")) == lobby
+}
