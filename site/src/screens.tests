@@ -50,7 +50,9 @@ test "on a phone held sideways, a jam's loop, its words and the buttons are all 
 }
 
 // Laptops, a tablet, upright phones and sideways ones.
-const screens = [(1280, 800), (1024, 600), (768, 1024), (390, 800), (844, 390), (667, 375)]
+const screens = [
+  (1280, 800), (1024, 600), (768, 1024), (390, 800), (375, 553), (844, 390), (667, 375),
+]
 
 // The places on the board and the arrows in a lobby are buttons too.
 fn expect_nothing_covered(tab: BrowserTab, words: Str) {
@@ -138,4 +140,39 @@ test "on a short phone held upright, a jam's words, the notice, Way back and the
   expect report(tab).starts_with("Jammed!") and notice(tab) == hopeless_notice
   expect_apart_on_screen(tab, 375, 553)
   expect tab.bounding_box(css(".room > svg")) == lobby
+}
+
+// Floor 1 has the longest story, 5 a name that's nearly too long for its line, and 11 the most
+// rows.
+test "every upright phone from 375x553 up has all that's needed on the screen, fit for a finger" {
+  set_time_limit(120s)
+  (floor, keys) = each((1, "h"), (5, "up down"), (11, "down up"))
+  tab = open_sized(375, 553)
+  click_floor(tab, floor)
+  for key in keys.words() { tab.press(key) }
+  wait(500ms)
+  for width in [375, 393, 430] {
+    for height in 553..=932 by 26 {
+      tab.resize(width, height)
+      boxes = tab.bounding_boxes(css(".stage header, .room > svg, .way-out, .report, .controls"))
+      expect boxes.size == 5 and boxes.filter(box => not fits(box, width, height)) == []
+      expect every i in 0..boxes.size { not boxes[..i].any(box => box.overlaps(boxes[i])) }
+      expect tab.bounding_boxes(css(".stage button")).all(box => box.height >= 44.0)
+      expect tab.bounding_boxes(css(".tile"))[0].width >= 36.0
+    }
+  }
+}
+
+test "words that take three lines of a short phone move neither the lobby nor the buttons" {
+  set_time_limit(120s)
+  tab = open_sized(375, 553)
+
+  // One push sends three suitcases up.
+  tab.visit("/#plan=bbhfbhjbhnbhealecoiamkapmanmcqaaa")
+  wait(500ms)
+  parts = css(".room > svg, .report, .controls")
+  before = tab.bounding_boxes(parts)
+  tab.press("right")
+  expect report(tab).size > 100 and tab.bounding_boxes(parts) == before
+  expect before.all(box => fits(box, 375, 553))
 }
