@@ -47,7 +47,7 @@ h2 { font-family: var(--font-heading); font-size: clamp(1.45rem, 3vw, 2.2rem); f
 .report { min-height: 1.5em; text-align: center; text-wrap: balance; font-size: 1.02rem }
 .controls { display: flex; justify-content: center; gap: .5rem }
 
-/* Toasts keep clear of the buttons: below the elevator's panel, or sideways, over the hotel's name. */
+/* Toasts keep clear of the buttons: below the elevator's panel, or on a short screen, over the hotel's name. */
 @media (min-width: 761px) {
   .toasts { --toasts-inset: auto auto 1rem 1rem }
   .toast { max-width: 17rem }
@@ -56,6 +56,10 @@ h2 { font-family: var(--font-heading); font-size: clamp(1.45rem, 3vw, 2.2rem); f
 @media (orientation: landscape) and (max-height: 560px) {
   .toasts { --toasts-inset: .2rem auto auto .9rem }
   .toast { max-width: none }
+}
+
+@media (max-width: 760px) and (orientation: portrait) and (max-height: 760px) {
+  .toasts { --toasts-inset: .2rem .9rem auto .9rem }
 }
 
 @media (max-width: 760px), (orientation: landscape) and (max-height: 560px) {

@@ -40,6 +40,11 @@ h1 small::before, h1 small::after { content: ""; flex: 1; border-top: 3px double
   h1 small::before, h1 small::after { content: none }
 }
 
+@media (max-width: 760px) and (orientation: portrait) and (max-height: 760px) {
+  .hotel { gap: .4rem; padding-top: .4rem }
+  aside { margin-top: .5rem }
+}
+
 /* The name keeps to two lines beside the switches. */
 @media (max-width: 370px) {
   h1 { font-size: .78rem; letter-spacing: .04em }

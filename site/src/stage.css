@@ -70,7 +70,21 @@ hgroup { display: grid; gap: 0 }
 }
 
 @media (max-width: 760px) {
-  .stage { grid-template-rows: auto calc(min(100vw, 56dvh) - var(--taken)) var(--notice) auto auto }
+  .stage { grid-template-rows: auto minmax(9rem, calc(min(100vw, 56dvh) - var(--taken))) var(--notice) auto auto }
+}
+
+/* On a phone held upright, the lobby gives up whatever height the buttons need to be on the screen. */
+@media (max-width: 760px) and (orientation: portrait) {
+  .stage { max-height: calc(100dvh - 5rem) }
+}
+
+/* If it's short, the rest close up first. The words have three lines, so as not to squeeze the lobby. */
+@media (max-width: 760px) and (orientation: portrait) and (max-height: 760px) {
+  .stage { gap: .25rem; max-height: calc(100dvh - 4.2rem) }
+  header { gap: .2rem .5rem }
+  h2 { font-size: 1.3rem }
+  .story, .report { line-height: 1.2 }
+  .report { min-height: 3.6em; align-content: center }
 }
 
 /* On a phone held sideways, the lobby has the height that the marquee leaves, with the rest beside it. */
