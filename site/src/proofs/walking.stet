@@ -32,8 +32,6 @@ proof fn a_step_keeps_a_route(
     } by {
       a_step_keeps_the_reach(before, heading, after, walk.steps)
     }
-
-    prove leads_to(after, earlier, after) and is_walk_and_push(after, route[0], end)
   } else {
     prove every between: Lobby {
       if leads_to(before, earlier, between) { leads_to(after, earlier, between) }
@@ -57,9 +55,7 @@ proof fn a_step_keeps_the_answer(before: Lobby, heading: Heading, after: Lobby, 
     return
   }
 
-  if route.size == 0 {
-    prove leads_to(after, route, after)
-  } else {
+  if route.size > 0 {
     prove every end: Lobby {
       if leads_to(before, route, end) { leads_to(after, route, end) }
     } by {
