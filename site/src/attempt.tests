@@ -1,7 +1,7 @@
 import ./grid { Heading }
+import ./helpers { FloorIndex }
 
 type Act = go(Heading) | undo | redo | restart
-type FloorIndex = Int where 0 <= it < 15
 
 fn play(floor: Floor, acts: [Act]) -> Game {
   var played = Game(floor.lobby())

@@ -1,6 +1,7 @@
 import ./floors
 import ./game { Game }
 import ./grid { Heading }
+import ./helpers { FloorIndex }
 
 test "a dead end has the wording that's true of it, and says nothing of the position before" {
   (floor, heading, times, notice) =
@@ -24,8 +25,6 @@ test "a dead end is known again when a cross has turned, but not when a T has" {
   turned = try Lobby.of(doors, lobby.elevators, lobby.loads, lobby.bellhop)
   expect turned != lobby and (found.notice(turned) is not none) == is_known
 }
-
-type FloorIndex = Int where 0 <= it < 15
 
 // The claims would let it lose track of him.
 test "a dead end follows the bellhop through any walks, jams and pushes" (

@@ -1,16 +1,12 @@
 import test_tabs { BrowserTab, css, role, wait }
 import ./blueprint { Blueprint, Spot }
 import ./helpers { endless_design }
-import ./steps { angle_of, hold_key, open_hotel, place_of, press_all, report, score }
+import ./steps {
+  angle_of, click_board, click_floor, hold_key, open_board, open_hotel, place_of, press_all, report,
+  score,
+}
 
 with test_tabs
-
-fn open_drawing_board() -> BrowserTab {
-  tab = open_hotel()
-  tab.click("Floor 13, build your own")
-  wait(1s)
-  tab
-}
 
 fn put(tab: BrowserTab, piece: Str, place: Str) {
   tab.click(css(`.tool[aria-label="` + piece + `"]`))
@@ -27,12 +23,12 @@ fn draw_front_door(tab: BrowserTab) {
 }
 
 test "the first draft is ready to play" {
-  tab = open_drawing_board()
+  tab = open_board()
   expect report(tab).starts_with("This can be cleared") and tab.is_enabled("Play")
 }
 
 test "the board says what's missing, until the floor can be played" {
-  tab = open_drawing_board()
+  tab = open_board()
   tab.click("Clear")
   expect report(tab) == "Start with a door. The floor comes with it." and tab.is_disabled("Play")
   put(tab, "A door with two wings", "Corner 1, 1")
@@ -50,7 +46,7 @@ test "the board says what's missing, until the floor can be played" {
 }
 
 test "a design is played as it was drawn, and earns none of the hotel's stars" {
-  tab = open_drawing_board()
+  tab = open_board()
   draw_front_door(tab)
   press_all(tab, "right")
   tab.click("Play")
@@ -63,7 +59,7 @@ test "a design is played as it was drawn, and earns none of the hotel's stars" {
 }
 
 test "a door turns when it's placed again, and Undo brings back what was rubbed out" {
-  tab = open_drawing_board()
+  tab = open_board()
   draw_front_door(tab)
   for _ in 0..2 { put(tab, "A door with three wings", "Corner 1, 1") }
   expect angle_of(tab, "A") == 90.0
@@ -75,7 +71,7 @@ test "a door turns when it's placed again, and Undo brings back what was rubbed 
 
 test "the keyboard is shown each piece's name, as the mouse is" {
   set_time_limit(120s)
-  tab = open_drawing_board()
+  tab = open_board()
   tab.focus(css(`.tool[aria-label="The bellhop"]`))
   for mark in tools[1..] {
     tab.press("tab")
@@ -85,7 +81,7 @@ test "the keyboard is shown each piece's name, as the mouse is" {
 }
 
 test "a key that's held on a place stamps it once" {
-  tab = open_drawing_board()
+  tab = open_board()
   draw_front_door(tab)
   tab.click("A door with three wings")
   hold_key(tab, "Corner 1, 1", each("enter", "space"))
@@ -93,7 +89,7 @@ test "a key that's held on a place stamps it once" {
 }
 
 test "a design that's been undone too far can be brought back" {
-  tab = open_drawing_board()
+  tab = open_board()
   draw_front_door(tab)
   while tab.is_enabled("Undo") { tab.click("Undo") }
   expect tab.count(css("[data-door]")) == 3
@@ -103,45 +99,40 @@ test "a design that's been undone too far can be brought back" {
   expect place_of(tab, "Madame Jade") == (150.0, 50.0)
 }
 
-fn reload_board(tab: BrowserTab) {
-  tab.reload()
-  tab.click("Floor 13, build your own")
-  wait(1s)
-}
-
 test "Clear can be undone after a reload, and redone after another" {
-  tab = open_drawing_board()
+  tab = open_board()
   tab.click("Clear")
-  reload_board(tab)
+  tab.reload()
   tab.click("Undo")
   wait(1s)
   expect tab.count(css("[data-door]")) == 3
   expect report(tab) == "This can be cleared, and its par is 3."
-  reload_board(tab)
+  tab.reload()
   tab.click("Redo")
   expect tab.count(css("[data-door]")) == 0
 }
 
 test "a draft lasts through a reload, and Undo can't erase another tab's work" {
-  tab = open_drawing_board()
+  tab = open_board()
   draw_front_door(tab)
-  other = open_drawing_board()
+  other = open_board()
   put(other, "Madame Jade", "Cell at column 1, row 2")
   expect tab.is_disabled("Undo")
-  reload_board(tab)
+  tab.reload()
   expect place_of(tab, "Madame Jade") == (50.0, 150.0) and tab.is_disabled("Undo")
-  reload_board(other)
+  other.reload()
   other.click("Undo")
   expect place_of(other, "Madame Jade") == (150.0, 50.0) and other.is_disabled("Undo")
 }
 
 test "another tab's edit ends the steps, even while this tab is in a lobby or hasn't heard" {
-  tab = open_drawing_board()
+  tab = open_board()
   tab.click("Clear")
   tab.reload()
+  if each(true, false) { click_floor(tab, 1) }
   tab.store(:local, "draft", one_door, is_heard: each(true, false))
   if each(true, false) { tab.reload() }
-  tab.click("Floor 13, build your own")
+  click_board(tab)
   if tab.is_enabled("Undo") { tab.click("Undo") }
   expect tab.stored(:local, "draft") == one_door and tab.is_disabled("Undo")
 }
@@ -150,7 +141,7 @@ test "a design that the concierge gives up on can't be played or shared, until i
   set_time_limit(120s)
   tab = open_hotel()
   tab.store(:local, "draft", "\"{endless_design}\"")
-  tab.click("Floor 13, build your own")
+  click_board(tab)
   wait(1s)
   expect report(tab) == "The concierge is trying it out…"
   expect tab.is_disabled("Play") and tab.is_disabled("Copy link")
@@ -166,7 +157,7 @@ test "a verdict that's still being worked out is dropped when the design changes
   set_time_limit(120s)
   tab = open_hotel()
   tab.store(:local, "draft", "\"{endless_design}\"")
-  tab.click("Floor 13, build your own")
+  click_board(tab)
   wait(500ms)
   expect report(tab) == "The concierge is trying it out…"
   tab.click("Clear")
@@ -184,14 +175,14 @@ fn sleep_through(tab: BrowserTab, saved: Str) {
 }
 
 test "a tab that has been asleep adds to the newest draft, and doesn't put its old one back" {
-  tab = open_drawing_board()
+  tab = open_board()
   sleep_through(tab, one_door)
   put(tab, "A door with two wings", "Corner 7, 5")
   expect tab.stored(:local, "draft") == `"bbhnjbcaiacoaaa"`
 }
 
 test "Undo in a tab that has been asleep can't erase another tab's work" {
-  tab = open_drawing_board()
+  tab = open_board()
   tab.click("Clear")
   sleep_through(tab, one_door)
   tab.click("Undo")
@@ -201,14 +192,14 @@ test "Undo in a tab that has been asleep can't erase another tab's work" {
 test "a draft that can't be read is put aside, and not just drawn over" {
   // A later version of the page may have a piece that this one doesn't know.
   unknown = `"bbhcaiacocczaaa"`
-  tab = open_drawing_board()
+  tab = open_board()
   tab.store(:local, "draft", unknown)
   put(tab, "A door with two wings", "Corner 7, 5")
   expect tab.stored(:local, "draft.unread") == unknown
 }
 
 test "a design can be drawn and undone while there's no room to save it" {
-  tab = open_drawing_board()
+  tab = open_board()
   if each(true, false) { tab.store(:local, "draft", one_door) }
   tab.set_storage_full(true)
   draw_front_door(tab)
@@ -219,34 +210,34 @@ test "a design can be drawn and undone while there's no room to save it" {
 }
 
 test "edits that there was no room for don't cost the steps from before them" {
-  tab = open_drawing_board()
+  tab = open_board()
   tab.click("Clear")
   tab.set_storage_full(true)
   tab.click("Undo")
   tab.set_storage_full(false)
-  reload_board(tab)
+  tab.reload()
   expect tab.count(css("[data-door]")) == 0
   tab.click("Undo")
   expect tab.count(css("[data-door]")) == 3
 }
 
 test "a step that's damaged can't be taken, and leaves the design alone" {
-  tab = open_drawing_board()
+  tab = open_board()
   tab.store(:local, "draft", one_door)
   steps = each("nonsense", `{"at":` + one_door + `,"past":["","zzz"],"future":["bb"]}`)
   tab.store(:session, "draft-steps", steps)
-  reload_board(tab)
+  tab.reload()
   expect tab.is_disabled("Undo")
     and tab.is_disabled("Redo")
     and tab.stored(:local, "draft") == one_door
 }
 
 test "the board's Undo keeps a thousand steps, through a reload too" {
-  tab = open_drawing_board()
+  tab = open_board()
   tab.store(:local, "draft", one_door)
   past = [`"oldest"`] + List.filled(999, `"bbb"`)
   tab.store(:session, "draft-steps", `{"at":` + one_door + `,"past":[` + past.join(",") + `]}`)
-  reload_board(tab)
+  tab.reload()
   tab.click("Clear")
   kept = (past[1..] + [one_door]).join(",")
   expect tab.stored(:session, "draft-steps") == `{"at":"","past":[` + kept + `],"future":[]}`
@@ -259,7 +250,7 @@ test "each edit is made to the newest draft, and Undo takes back all of this tab
   edits: Edits,
 ) {
   set_time_limit(120s)
-  tab = open_drawing_board()
+  tab = open_board()
   tab.store(:local, "draft", one_door)
   var newest = saved_design(tab), past = List<Blueprint>(), future = List<Blueprint>()
   for i, step in edits {
@@ -286,10 +277,7 @@ test "each edit is made to the newest draft, and Undo takes back all of this tab
         newest.stamp(newest.spots_for(:door(:four, :north))[i + 1], :door(:four, :north))
         tab.store(:local, "draft", "\"{newest.code()}\"", is_heard: is_heard)
       }
-      :reload => {
-        tab.reload()
-        tab.click("Floor 13, build your own")
-      }
+      :reload => tab.reload()
     }
 
     if step is :other_tab(_) {

@@ -1,6 +1,5 @@
 import ./floors
-
-type FloorIndex = Int where 0 <= it < 15
+import ./helpers { FloorIndex }
 
 test "a forecast comes true" (floor: FloorIndex, choices: [u8]) {
   var lobby = floors.all[floor].lobby()

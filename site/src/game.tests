@@ -1,5 +1,5 @@
 import ./floors
-import ./helpers { lobby_of }
+import ./helpers { FloorIndex, lobby_of }
 
 fn gallery() -> Game {
   Game((floors.numbered(3) else panic("there's a third floor")).lobby())
@@ -26,7 +26,6 @@ test "starting over can be undone" {
 }
 
 type Act = go(Heading) | undo | redo | restart
-type FloorIndex = Int where 0 <= it < 15
 
 // A step for Undo or Redo, with the turn that began its push. A restart has none.
 data Step { position: Position, turn: Turn? }

@@ -1,6 +1,6 @@
 import test_tabs { becomes_true, css, open_tab, wait }
 import ./helpers { endless_design }
-import ./steps { open_hotel, place_of, press_all, report, score }
+import ./steps { click_board, open_board, open_hotel, place_of, press_all, report, score }
 
 with test_tabs
 
@@ -10,9 +10,7 @@ const front_door = "/#plan=bbhaaacaiaco"
 const penthouse = "/#plan=bbhjbhddchddffbdhchhcbjbjjccapcejegqgiikiackkkko"
 
 test "a copied link opens the same floor in another browser" {
-  tab = open_hotel()
-  tab.click("Floor 13, build your own")
-  wait(1s)
+  tab = open_board()
   tab.click("Copy link")
   expect tab.is_visible("The link is copied. Whoever opens it can play this floor.")
   (_, some(fragment)) = (tab.copied() else "").cut('#') else panic("the link has no fragment")
@@ -23,9 +21,7 @@ test "a copied link opens the same floor in another browser" {
 }
 
 test "the board says that its link is copied for five seconds, or until the design changes" {
-  tab = open_hotel()
-  tab.click("Floor 13, build your own")
-  wait(1s)
+  tab = open_board()
   tab.click("Copy link")
   wait(4s)
   expect report(tab).starts_with("The link is copied.")
@@ -93,8 +89,7 @@ test "a link that's cut short is refused, and doesn't open an easier floor" {
 
   // The suitcase is the last thing on the board, and the floor can be cleared without it.
   tab.store(:local, "draft", `"bbhaaacaoaciccl"`)
-  tab.click("Floor 13, build your own")
-  wait(1s)
+  click_board(tab)
   tab.click("Copy link")
   (_, some(fragment)) = (tab.copied() else "").cut('#') else panic("the link has no fragment")
   friend = open_tab("/#{fragment[..fragment.size - each(3, 6)]}", browser: "friend")
@@ -111,9 +106,7 @@ RefusingCopier is Copier {
 
 test "a link that the browser won't copy is put in a field, where the keyboard can copy it"
     with Copier = RefusingCopier {} {
-  tab = open_hotel()
-  tab.click("Floor 13, build your own")
-  wait(1s)
+  tab = open_board()
   tab.press_in("Copy link", "enter")
   expect tab.is_focused("Link") and tab.value("Link").ends_with("/#plan=hddffbjfckeoegieea")
   tab.press("escape")

@@ -1,8 +1,8 @@
 import test_tabs { BrowserTab, becomes_true, css, wait }
 import ./helpers { trap }
 import ./steps {
-  click_floor, click_push, hopeless_notice, jams_notice, notice, open_floor, open_hotel, press_all,
-  report, score,
+  click_board, click_floor, click_push, hopeless_notice, jams_notice, notice, open_floor,
+  open_hotel, press_all, report, score,
 }
 
 with test_tabs
@@ -74,7 +74,7 @@ test "a resumed floor is checked, and no other floor gets its notice" {
   always(() => notice(tab) == "", () => wait(2s))
   click_floor(tab, 11)
   expect becomes_true(1s, () => notice(tab) == jams_notice)
-  tab.click("Floor 13, build your own")
+  click_board(tab)
   click_floor(tab, 11)
   expect becomes_true(1s, () => notice(tab) == jams_notice)
 }

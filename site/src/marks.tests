@@ -2,7 +2,7 @@ import test_tabs { BrowserTab, css, wait }
 import ./floors
 import ./game { Game }
 import ./grid { Heading }
-import ./steps { angle_of, click_push, open_floor, place_of, press_all, report, score }
+import ./steps { angle_of, open_floor, place_of, press_all, press_arrow, report, score }
 
 with test_tabs
 
@@ -132,7 +132,7 @@ test "whatever else happens, the loop that's marked is the last move's jam" (
   for event in before.filter(it => it is not :go(_)) + [:go(snag.heading)] + after + [:pause] {
     match event {
       :go(heading) => {
-        tab.press(["up", "right", "down", "left"][Int(heading)])
+        press_arrow(tab, heading)
         match game.go(heading) {
           :jammed(jam) => blamed = jam.from_fork().ring().map(turn => words.door_letter(turn.door))
           :stayed => {}

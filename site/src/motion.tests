@@ -3,7 +3,7 @@ import test_tabs { BrowserTab, css, wait }
 import ./floors
 import ./reach
 import ./words
-import ./steps { angle_of, hold_key, open_floor, place_of, report, score }
+import ./steps { angle_of, click_floor, hold_key, open_floor, place_of, report, score }
 import ./chain
 
 with test_tabs
@@ -81,7 +81,7 @@ test "however one of a floor's first arrows is pressed, it makes its one push, u
   tab = open_still_floor(1)
   for floor in floors.all {
     lobby = floor.lobby()
-    tab.click("Floor {floor.number}, {floor.name}")
+    click_floor(tab, floor.number)
     for push in reach.pushes(lobby) {
       turn = lobby.turn_by(push.from, push.heading) else panic("an arrow is on a wing")
       arrow = words.push_name(push, turn)

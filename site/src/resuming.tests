@@ -6,7 +6,8 @@ import ./grid { Heading }
 import ./layout
 import ./words
 import ./steps {
-  angle_of, bellhop, click_floor, open_floor, open_hotel, place_of, press_all, report, score,
+  angle_of, bellhop, click_board, click_floor, open_floor, open_hotel, place_of, play_draft,
+  press_all, press_arrow, report, score,
 }
 
 with test_tabs
@@ -14,12 +15,6 @@ with test_tabs
 fn follow(tab: BrowserTab, code: Str) {
   tab.visit("/#plan={code}")
   wait(1s)
-}
-
-fn play_draft(tab: BrowserTab) {
-  tab.click("Floor 13, build your own")
-  wait(1s)
-  tab.click("Play")
 }
 
 // The first is the design that the drawing board starts with. They differ in one door.
@@ -42,7 +37,7 @@ test "other floors, the drawing board and a floor's own button leave its attempt
   tab = open_floor(7)
   press_all(tab, "right left z")
   click_floor(tab, 2)
-  tab.click("Floor 13, build your own")
+  click_board(tab)
   for _ in 0..2 { click_floor(tab, 7) }
   expect score(tab)[0] == "1" and bellhop(tab) == (5.0, 3.0)
   tab.click("Redo")
@@ -64,7 +59,7 @@ test "a resumed floor can be cleared, and then starts afresh" {
   if each(true, false) {
     tab.reload()
   } else {
-    tab.click("Floor 13, build your own")
+    click_board(tab)
     click_floor(tab, 1)
   }
 
@@ -177,7 +172,7 @@ test "attempts never take the room that a result or the design needs" {
   expect (tab.stored(:local, "attempt-3") is none) == (room < 1000)
   click_floor(tab, 1)
   for key in ["right", "down"] { tab.press(key) }
-  tab.click("Floor 13, build your own")
+  click_board(tab)
   tab.click("Corner 7, 5")
   tab.reload()
   expect tab.count(css("[data-door]")) == 4
@@ -188,7 +183,7 @@ test "attempts never take the room that a result or the design needs" {
 test "a refused link goes back to a floor that was left cleared, and finds it at its start" {
   tab = open_hotel()
   press_all(tab, "right down")
-  tab.click("Floor 13, build your own")
+  click_board(tab)
   follow(tab, each("bbhaa", "bbhjjhaaacaikko"))
   expect score(tab) == ["0", "2", "2"] and tab.is_disabled("Undo")
 }
@@ -196,7 +191,7 @@ test "a refused link goes back to a floor that was left cleared, and finds it at
 test "a damaged attempt starts its floor afresh, and costs nothing else" {
   tab = open_hotel()
   press_all(tab, "right down")
-  tab.click("Floor 13, build your own")
+  click_board(tab)
   tab.click("Clear")
   for floor in [3, 7] {
     click_floor(tab, floor)
@@ -276,7 +271,7 @@ test "however a floor is left, in either of two tabs, it opens as its last move 
         }
       }
       :open(floor) | :open_by_way_of_board(floor) => {
-        if event is :open_by_way_of_board(_) { player.tab.click("Floor 13, build your own") }
+        if event is :open_by_way_of_board(_) { click_board(player.tab) }
         click_floor(player.tab, floor)
         player = Player { ..player, floor, game: kept.get(floor) else fresh(floor) }
       }
@@ -303,7 +298,7 @@ test "however a floor is left, in either of two tabs, it opens as its last move 
 fn make(edit player: Player, move: Move) {
   match move {
     :go(heading) => {
-      player.tab.press(["up", "right", "down", "left"][Int(heading)])
+      press_arrow(player.tab, heading)
       _ = player.game.go(heading)
     }
     :undo => {

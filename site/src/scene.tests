@@ -1,6 +1,7 @@
 import ./floors
 import ./game { Game }
 import ./grid { Heading }
+import ./helpers { FloorIndex }
 
 fn distance(a: Point, b: Point) -> F64 {
   ((a.x - b.x) * (a.x - b.x) + (a.y - b.y) * (a.y - b.y)).sqrt()
@@ -53,8 +54,6 @@ fn has_room(lobby: Lobby, scene: Scene) -> Bool {
       and every point in wings { distance(place, point) > 28.0 }
   }
 }
-
-type FloorIndex = Int where 0 <= it < 15
 
 test "the beats join up, end where the game is, and draw nobody on a wing or a neighbor" (
   floor: FloorIndex,

@@ -1,7 +1,9 @@
 // Tests that what the player needs is on the screen, with nothing over it.
 import test_tabs { BoundingBox, BrowserTab, css, wait }
 import ./floors
-import ./steps { click_floor, hopeless_notice, jams_notice, notice, open_hotel, report, score }
+import ./steps {
+  click_board, click_floor, hopeless_notice, jams_notice, notice, open_hotel, report, score,
+}
 
 with test_tabs
 
@@ -19,6 +21,13 @@ fn fits(box: BoundingBox, width: Int, height: Int) -> Bool {
     and box.y + box.height <= F64(height)
 }
 
+// There are this many of these parts. Each is on the screen, and none lies over another.
+fn expect_apart_on_screen(tab: BrowserTab, parts: Str, count: Int, width: Int, height: Int) {
+  boxes = tab.bounding_boxes(parts)
+  expect boxes.size == count and boxes.filter(box => not fits(box, width, height)) == []
+  expect every i in 0..boxes.size { not boxes[..i].any(box => box.overlaps(boxes[i])) }
+}
+
 // The buttons that a message lies over.
 fn covered(tab: BrowserTab, words: Str, buttons: Str) -> List<BoundingBox> {
   messages = tab.bounding_boxes(css(".toast, .report", showing: words))
@@ -30,8 +39,7 @@ const copied = "The link is copied. Whoever opens it can play this floor."
 test "the message after Copy link leaves Play uncovered" {
   set_time_limit(120s)
   tab = open_sized(1280, 800)
-  tab.click("Floor 13, build your own")
-  wait(1s)
+  click_board(tab)
   tab.click("Copy link")
   wait(1s)
   expect covered(tab, copied, "Play") == []
@@ -64,8 +72,7 @@ test "no message covers a button of the drawing board or of a lobby" {
   set_time_limit(120s)
   (width, height) = screens[each(0..screens.size)]
   tab = open_sized(width, height)
-  tab.click("Floor 13, build your own")
-  wait(1s)
+  click_board(tab)
   for _ in 0..3 { tab.click("Copy link") }
   expect_nothing_covered(tab, copied)
   click_floor(tab, 1)
@@ -83,21 +90,17 @@ test "every floor's lobby, count, words and buttons are on the screen at once, a
     // A hint takes the most words, but on a hard floor it takes long too.
     for key in (if floor.par <= 5 { "h" } else { "down right" }).words() { tab.press(key) }
     wait(200ms)
-    boxes = tab.bounding_boxes(css(".room > svg, .score, .report, .controls button"))
-    expect boxes.size == 7 and boxes.filter(box => not fits(box, width, height)) == []
-    expect every i in 0..boxes.size { not boxes[..i].any(box => box.overlaps(boxes[i])) }
+    parts = css(".room > svg, .score, .report, .controls button")
+    expect_apart_on_screen(tab, parts, 7, width, height)
 
     // A cell is large enough for a finger.
     expect tab.bounding_boxes(css(".tile"))[0].width >= 36.0
   }
 }
 
-fn expect_apart_on_screen(tab: BrowserTab, width: Int, height: Int) {
-  boxes = tab.bounding_boxes(
-    css(".room > svg, .score, .notice, .way-out button, .report, .controls button")
-  )
-  expect boxes.size == 9 and boxes.filter(box => not fits(box, width, height)) == []
-  expect every i in 0..boxes.size { not boxes[..i].any(box => box.overlaps(boxes[i])) }
+fn expect_way_back_in_view(tab: BrowserTab, width: Int, height: Int) {
+  parts = css(".room > svg, .score, .notice, .way-out button, .report, .controls button")
+  expect_apart_on_screen(tab, parts, 9, width, height)
 }
 
 test "the notice and Way back are on the screen with the rest, and never move the lobby" {
@@ -111,7 +114,7 @@ test "the notice and Way back are on the screen with the rest, and never move th
     for key in keys.words() { tab.press(key) }
     wait(500ms)
     expect notice(tab) == said and tab.bounding_box(css(".room > svg")) == lobby
-    expect_apart_on_screen(tab, width, height)
+    expect_way_back_in_view(tab, width, height)
     tab.click("Way back")
     expect notice(tab) == "" and tab.bounding_box(css(".room > svg")) == lobby
   }
@@ -138,7 +141,7 @@ test "on a short phone held upright, a jam's words, the notice, Way back and the
   for key in "up right up left down down".words() { tab.press(key) }
   wait(500ms)
   expect report(tab).starts_with("Jammed!") and notice(tab) == hopeless_notice
-  expect_apart_on_screen(tab, 375, 553)
+  expect_way_back_in_view(tab, 375, 553)
   expect tab.bounding_box(css(".room > svg")) == lobby
 }
 
@@ -154,9 +157,8 @@ test "every upright phone from 375x553 up has all that's needed on the screen, f
   for width in [375, 393, 430] {
     for height in 553..=932 by 26 {
       tab.resize(width, height)
-      boxes = tab.bounding_boxes(css(".stage header, .room > svg, .way-out, .report, .controls"))
-      expect boxes.size == 5 and boxes.filter(box => not fits(box, width, height)) == []
-      expect every i in 0..boxes.size { not boxes[..i].any(box => box.overlaps(boxes[i])) }
+      parts = css(".stage header, .room > svg, .way-out, .report, .controls")
+      expect_apart_on_screen(tab, parts, 5, width, height)
       expect tab.bounding_boxes(css(".stage button")).all(box => box.height >= 44.0)
       expect tab.bounding_boxes(css(".tile"))[0].width >= 36.0
     }

@@ -2,7 +2,7 @@ import test_tabs { BrowserTab, open_tab, wait }
 import ./floors
 import ./game { Game }
 import ./grid { Heading }
-import ./steps { press_all }
+import ./steps { press_all, press_arrow }
 
 type MuteSpeaker {}
 
@@ -53,7 +53,7 @@ test "each step, turn, jam and delivery is heard just once, however fast the key
   tab.set_frame_rate(10)
   var game = Game(floors.all[4].lobby()), notes = 0
   for heading in headings {
-    tab.press(["up", "right", "down", "left"][Int(heading)])
+    press_arrow(tab, heading)
     notes += match game.go(heading) {
       :walked => 1
       :pushed(turns) | :took_back(turns) => turns.size

@@ -1,6 +1,8 @@
-// What page tests do to the hotel, and how they read its drawing back.
+// What page tests do to the hotel, and how they read its drawing back. Each `open_` step opens a
+// new tab, and the others work in the one that they're given.
 import test_tabs { BrowserTab, css, open_blank_tab, role, wait }
 import ./floors
+import ./grid { Heading }
 
 // The sound is off, since only Chromium can play it, and tests run far slower there.
 pub fn open_hotel(address: Str = "/") -> BrowserTab {
@@ -19,6 +21,23 @@ pub fn open_floor(number: Int) -> BrowserTab {
 pub fn click_floor(tab: BrowserTab, number: Int) {
   floor = floors.numbered(number) else panic("there's no such floor")
   tab.click("Floor {number}, {floor.name}")
+}
+
+pub fn open_board() -> BrowserTab {
+  tab = open_hotel()
+  click_board(tab)
+  tab
+}
+
+pub fn click_board(tab: BrowserTab) { tab.click("Floor 13, build your own") }
+
+pub fn play_draft(tab: BrowserTab) {
+  click_board(tab)
+  tab.click("Play")
+}
+
+pub fn press_arrow(tab: BrowserTab, heading: Heading) {
+  tab.press(["up", "right", "down", "left"][Int(heading)])
 }
 
 // Presses each key, and then lets the doors come to rest.

@@ -1,6 +1,6 @@
 // Tests that go all over the hotel.
 import test_tabs { css, wait }
-import ./steps { open_floor, open_hotel, score }
+import ./steps { click_board, open_floor, open_hotel, score }
 
 with test_tabs
 
@@ -55,7 +55,7 @@ test "the widest floor, the help and the drawing board fit a small phone" {
   tab = open_floor(12)
   tab.resize(340, 700)
   expect not tab.overflows_horizontally(css("html"))
-  tab.click("Floor 13, build your own")
+  click_board(tab)
   expect not tab.overflows_horizontally(css("html"))
   tab.click("How to play")
   expect not tab.overflows_horizontally(css("dialog"))

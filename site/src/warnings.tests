@@ -8,7 +8,7 @@ import ./grid { Heading }
 import ./lobby { Lobby }
 import ./reach
 import ./solver
-import ./steps { hopeless_notice, jams_notice, notice, open_floor, report, score }
+import ./steps { hopeless_notice, jams_notice, notice, open_floor, press_arrow, report, score }
 import ./words
 
 with test_tabs
@@ -54,7 +54,7 @@ test "whatever is pressed, the notice is true, and Warnings never change the gam
         }
       }
       :go(heading) => {
-        tab.press(["up", "right", "down", "left"][Int(heading)])
+        press_arrow(tab, heading)
         _ = game.go(heading)
       }
       :undo => {

@@ -1,8 +1,8 @@
 import test_tabs { BrowserTab, becomes_true, css, wait }
 import ./helpers { trap }
 import ./steps {
-  bellhop, click_floor, click_push, hopeless_notice, jams_notice, notice, open_floor, open_hotel,
-  press_all, report, score,
+  bellhop, click_board, click_floor, click_push, hopeless_notice, jams_notice, notice, open_floor,
+  open_hotel, press_all, report, score,
 }
 
 with test_tabs
@@ -127,7 +127,7 @@ test "leaving the floor cancels it, for another floor, the drawing board or a li
   kept = tab.stored(:local, "attempt-16")
   match each("floor", "board", "link") {
     "floor" => click_floor(tab, 1)
-    "board" => tab.click("Floor 13, build your own")
+    "board" => click_board(tab)
     else => tab.visit("/#plan={helpers.endless_design}")
   }
 

@@ -1,7 +1,7 @@
 // Tests that a tab keeps its place in the hotel.
 import test_tabs { BrowserTab, css, wait }
 import ./floors
-import ./steps { click_floor, open_floor, open_hotel, press_all, score }
+import ./steps { click_board, click_floor, open_floor, open_hotel, play_draft, press_all, score }
 
 with test_tabs
 
@@ -9,11 +9,6 @@ const board = "The Drawing Board"
 const missing = "The Missing Floor"
 
 fn heading(tab: BrowserTab) -> Text { tab.texts(css("h2")).join("") }
-
-fn go_to_board(tab: BrowserTab) {
-  tab.click("Floor 13, build your own")
-  wait(200ms)
-}
 
 test "a reload keeps each tab on its own floor, and a new tab opens the one last opened" {
   one = open_floor(3)
@@ -27,7 +22,7 @@ test "a reload keeps each tab on its own floor, and a new tab opens the one last
 
 test "a reload stays on the board, or on my design until another tab changes that" {
   tab = open_floor(5)
-  go_to_board(tab)
+  click_board(tab)
   tab.reload()
   expect heading(tab) == board
   tab.click("Play")
@@ -36,7 +31,7 @@ test "a reload stays on the board, or on my design until another tab changes tha
   expect heading(tab) == missing and score(tab)[..2] == ["1", "3"]
   other = open_hotel()
   expect heading(other) == "The Triangle Bar"
-  go_to_board(other)
+  click_board(other)
   other.click("Clear")
   tab.reload()
   expect heading(tab) == board and tab.count(css("[data-door]")) == 0
@@ -217,12 +212,11 @@ test "whatever two tabs do, each keeps its own place, its attempt and its links"
         if visitor.place != :numbered(number) { visitor.come_to(:numbered(number), hotel) }
       }
       :board => {
-        go_to_board(tab)
+        click_board(tab)
         visitor.come_to(:board, hotel)
       }
       :play => {
-        go_to_board(tab)
-        tab.click("Play")
+        play_draft(tab)
         visitor.come_to(:own(hotel.draft), hotel)
       }
       :redraw => {
@@ -265,7 +259,7 @@ test "a reload on my design waits for its par, and leaving the waiting room is f
 
   // This is the Penthouse, which takes the concierge many frames.
   tab.store(:local, "draft", `"bbhjbhddchddffbdhchhcbjbjjccapcejegqgiikiackkkko"`)
-  go_to_board(tab)
+  click_board(tab)
   wait(5s)
   tab.click("Play")
   tab.reload()
@@ -283,7 +277,7 @@ test "a place that's damaged, or that there was no room for, gives the floor las
     tab.store(:session, "place", damaged)
   } else {
     tab.set_storage_full(true)
-    go_to_board(tab)
+    click_board(tab)
     expect tab.count(css(".toast")) == 0
   }
 
