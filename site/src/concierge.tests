@@ -1,7 +1,7 @@
 import test_tabs { becomes_true, css, wait }
+import ./designs
 import ./floors
-import ./helpers { trap }
-import ./steps { click_push, open_floor, open_hotel, press_all, report, score }
+import ./steps { click_push, open_floor, open_link, press_all, report, score }
 
 with test_tabs
 
@@ -61,8 +61,7 @@ test "a jam's report goes with its marks, and the hint's words come back" {
 
 test "a concierge who gives up says so, marks no arrow, and can help again after Undo" {
   set_time_limit(120s)
-  tab = open_hotel(address: trap)
-  wait(1s)
+  tab = open_link(designs.trap)
   click_push(tab, "G counterclockwise from column 1, row 5")
   tab.click("Hint")
   wait(1s)
@@ -76,8 +75,7 @@ test "a concierge who gives up says so, marks no arrow, and can help again after
 
 test "a push or Undo during a long search drops it, so no word comes about a lobby that's gone" {
   set_time_limit(120s)
-  tab = open_hotel(address: trap)
-  wait(1s)
+  tab = open_link(designs.trap)
   click_push(tab, "G counterclockwise from column 1, row 5")
   tab.click("Hint")
   wait(500ms)

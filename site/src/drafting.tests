@@ -1,9 +1,9 @@
 import test_tabs { BrowserTab, css, role, wait }
 import ./blueprint { Blueprint, Spot }
-import ./helpers { endless_design }
+import ./designs
 import ./steps {
   angle_of, click_board, click_floor, hold_key, open_board, open_hotel, place_of, press_all, report,
-  score,
+  score, store_draft,
 }
 
 with test_tabs
@@ -130,17 +130,17 @@ test "another tab's edit ends the steps, even while this tab is in a lobby or ha
   tab.click("Clear")
   tab.reload()
   if each(true, false) { click_floor(tab, 1) }
-  tab.store(:local, "draft", one_door, is_heard: each(true, false))
+  store_draft(tab, designs.front_door, is_heard: each(true, false))
   if each(true, false) { tab.reload() }
   click_board(tab)
   if tab.is_enabled("Undo") { tab.click("Undo") }
-  expect tab.stored(:local, "draft") == one_door and tab.is_disabled("Undo")
+  expect tab.stored(:local, "draft") == saved_door and tab.is_disabled("Undo")
 }
 
 test "a design that the concierge gives up on can't be played or shared, until it's made simpler" {
   set_time_limit(120s)
   tab = open_hotel()
-  tab.store(:local, "draft", "\"{endless_design}\"")
+  store_draft(tab, designs.endless)
   click_board(tab)
   wait(1s)
   expect report(tab) == "The concierge is trying it out…"
@@ -156,7 +156,7 @@ test "a design that the concierge gives up on can't be played or shared, until i
 test "a verdict that's still being worked out is dropped when the design changes" {
   set_time_limit(120s)
   tab = open_hotel()
-  tab.store(:local, "draft", "\"{endless_design}\"")
+  store_draft(tab, designs.endless)
   click_board(tab)
   wait(500ms)
   expect report(tab) == "The concierge is trying it out…"
@@ -165,18 +165,18 @@ test "a verdict that's still being worked out is dropped when the design changes
   expect report(tab) == "Start with a door. The floor comes with it."
 }
 
-const one_door = `"bbhcaiacoaaa"`
+const saved_door = designs.as_saved(designs.front_door)
 
 // A tab that the browser has frozen doesn't hear what's saved meanwhile.
-fn sleep_through(tab: BrowserTab, saved: Str) {
+fn sleep_through(tab: BrowserTab, code: Str) {
   tab.hide()
-  tab.store(:local, "draft", saved, is_heard: false)
+  store_draft(tab, code, is_heard: false)
   tab.show()
 }
 
 test "a tab that has been asleep adds to the newest draft, and doesn't put its old one back" {
   tab = open_board()
-  sleep_through(tab, one_door)
+  sleep_through(tab, designs.front_door)
   put(tab, "A door with two wings", "Corner 7, 5")
   expect tab.stored(:local, "draft") == `"bbhnjbcaiacoaaa"`
 }
@@ -184,9 +184,9 @@ test "a tab that has been asleep adds to the newest draft, and doesn't put its o
 test "Undo in a tab that has been asleep can't erase another tab's work" {
   tab = open_board()
   tab.click("Clear")
-  sleep_through(tab, one_door)
+  sleep_through(tab, designs.front_door)
   tab.click("Undo")
-  expect tab.stored(:local, "draft") == one_door
+  expect tab.stored(:local, "draft") == saved_door
 }
 
 test "a draft that can't be read is put aside, and not just drawn over" {
@@ -200,7 +200,7 @@ test "a draft that can't be read is put aside, and not just drawn over" {
 
 test "a design can be drawn and undone while there's no room to save it" {
   tab = open_board()
-  if each(true, false) { tab.store(:local, "draft", one_door) }
+  if each(true, false) { store_draft(tab, designs.front_door) }
   tab.set_storage_full(true)
   draw_front_door(tab)
   expect report(tab) == "This can be cleared, and its par is 1."
@@ -223,23 +223,23 @@ test "edits that there was no room for don't cost the steps from before them" {
 
 test "a step that's damaged can't be taken, and leaves the design alone" {
   tab = open_board()
-  tab.store(:local, "draft", one_door)
-  steps = each("nonsense", `{"at":` + one_door + `,"past":["","zzz"],"future":["bb"]}`)
+  store_draft(tab, designs.front_door)
+  steps = each("nonsense", `{"at":` + saved_door + `,"past":["","zzz"],"future":["bb"]}`)
   tab.store(:session, "draft-steps", steps)
   tab.reload()
   expect tab.is_disabled("Undo")
     and tab.is_disabled("Redo")
-    and tab.stored(:local, "draft") == one_door
+    and tab.stored(:local, "draft") == saved_door
 }
 
 test "the board's Undo keeps a thousand steps, through a reload too" {
   tab = open_board()
-  tab.store(:local, "draft", one_door)
+  store_draft(tab, designs.front_door)
   past = [`"oldest"`] + List.filled(999, `"bbb"`)
-  tab.store(:session, "draft-steps", `{"at":` + one_door + `,"past":[` + past.join(",") + `]}`)
+  tab.store(:session, "draft-steps", `{"at":` + saved_door + `,"past":[` + past.join(",") + `]}`)
   tab.reload()
   tab.click("Clear")
-  kept = (past[1..] + [one_door]).join(",")
+  kept = (past[1..] + [saved_door]).join(",")
   expect tab.stored(:session, "draft-steps") == `{"at":"","past":[` + kept + `],"future":[]}`
 }
 
@@ -251,7 +251,7 @@ test "each edit is made to the newest draft, and Undo takes back all of this tab
 ) {
   set_time_limit(120s)
   tab = open_board()
-  tab.store(:local, "draft", one_door)
+  store_draft(tab, designs.front_door)
   var newest = saved_design(tab), past = List<Blueprint>(), future = List<Blueprint>()
   for i, step in edits {
     before = copy newest
@@ -275,7 +275,7 @@ test "each edit is made to the newest draft, and Undo takes back all of this tab
       :other_tab(is_heard) => {
         // No two of its designs are alike.
         newest.stamp(newest.spots_for(:door(:four, :north))[i + 1], :door(:four, :north))
-        tab.store(:local, "draft", "\"{newest.code()}\"", is_heard: is_heard)
+        store_draft(tab, newest.code(), is_heard: is_heard)
       }
       :reload => tab.reload()
     }

@@ -1,5 +1,6 @@
 import test_tabs { BrowserTab, css, wait }
-import ./steps { hopeless_notice, notice, open_floor, open_hotel, press_all, report, score }
+import ./designs
+import ./steps { hopeless_notice, notice, open_floor, open_link, press_all, report, score }
 
 with test_tabs
 
@@ -84,8 +85,7 @@ test "previews warn of no other dead end, and leave the notice and the words as 
 }
 
 test "a push that clears the floor gets no warning, though every push would jam after it" {
-  tab = open_hotel(address: "/#plan=lhcjjhnjbkgqmgkika")
-  wait(1s)
+  tab = open_link(designs.par_one)
   expect tab.count(css(".handle")) == 2
   pushes = ["B counterclockwise", "B clockwise"].map(
     push => tab.name_of(css(".handle[aria-label*='{push}']")).replace("Push door ", "")

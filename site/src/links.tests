@@ -1,13 +1,11 @@
 import test_tabs { becomes_true, css, open_tab, wait }
-import ./helpers { endless_design }
-import ./steps { click_board, open_board, open_hotel, place_of, press_all, report, score }
+import ./designs { link_to }
+import ./steps {
+  click_board, follow_link, open_board, open_hotel, open_link, place_of, press_all, report, score,
+  store_draft,
+}
 
 with test_tabs
-
-const front_door = "/#plan=bbhaaacaiaco"
-
-// The Penthouse, which takes the concierge many frames.
-const penthouse = "/#plan=bbhjbhddchddffbdhchhcbjbjjccapcejegqgiikiackkkko"
 
 test "a copied link opens the same floor in another browser" {
   tab = open_board()
@@ -32,25 +30,24 @@ test "the board says that its link is copied for five seconds, or until the desi
 }
 
 test "a floor from a link can be cleared, and leaves the player's own draft alone" {
-  tab = open_hotel(address: front_door)
-  wait(1s)
+  tab = open_link(designs.old_front_door)
   press_all(tab, "right down")
   tab.click("To the drawing board")
   expect tab.count(css("[data-door]")) == 3 and tab.address() == "/"
 }
 
 test "a link that's damaged or hopeless says so, and opens the hotel as usual" {
-  (word, excuse) = each(
-    ("bbhaa", "That link is damaged, so its floor can't be opened."),
-    ("bbhjjhaaacaikko", "The concierge couldn't clear the floor in that link, so it stays shut."),
+  (design, excuse) = each(
+    (designs.damaged, "That link is damaged, so its floor can't be opened."),
+    (designs.hopeless, "The concierge couldn't clear the floor in that link, so it stays shut."),
   )
-  tab = open_hotel(address: "/#plan={word}")
+  tab = open_link(design)
   wait(1s)
   expect tab.is_visible(excuse) and tab.texts(css("h2")) == ["The Front Door"]
 }
 
 test "leaving the waiting room is final" {
-  tab = open_hotel(address: penthouse)
+  tab = open_link(designs.penthouse)
   expect tab.count(css(".waiting")) == 1
   tab.click("Floor 2, The Vestibule")
   wait(10s)
@@ -59,7 +56,7 @@ test "leaving the waiting room is final" {
 
 test "a link that the concierge gives up on stays shut, and the hotel opens as usual" {
   set_time_limit(120s)
-  tab = open_hotel(address: "/#plan={endless_design}")
+  tab = open_link(designs.endless)
   wait(1s)
   expect tab.count(css(".waiting")) == 1
   expect becomes_true(10s, () => tab.count(css(".waiting")) == 0)
@@ -73,7 +70,7 @@ test "going back from the waiting room finds the game as it was, and no refusal 
   set_time_limit(120s)
   tab = open_hotel()
   press_all(tab, "right")
-  tab.visit("/#plan={endless_design}")
+  follow_link(tab, designs.endless)
   wait(500ms)
   expect tab.count(css(".waiting")) == 1
   tab.back()
@@ -88,7 +85,7 @@ test "a link that's cut short is refused, and doesn't open an easier floor" {
   tab = open_hotel()
 
   // The suitcase is the last thing on the board, and the floor can be cleared without it.
-  tab.store(:local, "draft", `"bbhaaacaoaciccl"`)
+  store_draft(tab, "bbhaaacaoaciccl")
   click_board(tab)
   tab.click("Copy link")
   (_, some(fragment)) = (tab.copied() else "").cut('#') else panic("the link has no fragment")
@@ -108,7 +105,7 @@ test "a link that the browser won't copy is put in a field, where the keyboard c
     with Copier = RefusingCopier {} {
   tab = open_board()
   tab.press_in("Copy link", "enter")
-  expect tab.is_focused("Link") and tab.value("Link").ends_with("/#plan=hddffbjfckeoegieea")
+  expect tab.is_focused("Link") and tab.value("Link").ends_with(link_to(designs.par_three))
   tab.press("escape")
   expect tab.count(css("dialog")) == 0 and tab.is_focused("Copy link")
 }

@@ -1,8 +1,8 @@
 import test_tabs { BrowserTab, becomes_true, css, wait }
-import ./helpers { trap }
+import ./designs
 import ./steps {
   click_board, click_floor, click_push, hopeless_notice, jams_notice, notice, open_floor,
-  open_hotel, press_all, report, score,
+  open_hotel, open_link, press_all, report, score,
 }
 
 with test_tabs
@@ -108,8 +108,7 @@ test "an answer about a position that's been left is dropped" {
 }
 
 test "a cleared floor has no notice, though every push there jams" {
-  tab = open_hotel(address: "/#plan=lhcjjhnjbkgqmgkika")
-  wait(1s)
+  tab = open_link(designs.par_one)
   always(() => notice(tab) == "", () => press_all(tab, "up"))
   expect tab.is_visible("Cleared in 1 push. It can't be done in fewer.")
 }
@@ -147,8 +146,7 @@ test "turning Warnings off, in this tab or another, takes the notice away or kee
 
 test "there's no notice where the concierge gives up" {
   set_time_limit(120s)
-  tab = open_hotel(address: trap)
-  wait(1s)
+  tab = open_link(designs.trap)
   always(
     () => notice(tab) == "",
     () => {

@@ -1,25 +1,17 @@
 // Tests that a half-played floor is found as it was left.
 import test_tabs { BrowserTab, css, wait }
+import ./designs
 import ./floors
 import ./game { Game }
 import ./grid { Heading }
 import ./layout
 import ./words
 import ./steps {
-  angle_of, bellhop, click_board, click_floor, open_floor, open_hotel, place_of, play_draft,
-  press_all, press_arrow, report, score,
+  angle_of, bellhop, click_board, click_floor, follow_link, open_floor, open_hotel, place_of,
+  play_draft, press_all, press_arrow, report, score, store_draft,
 }
 
 with test_tabs
-
-fn follow(tab: BrowserTab, code: Str) {
-  tab.visit("/#plan={code}")
-  wait(1s)
-}
-
-// The first is the design that the drawing board starts with. They differ in one door.
-const par_three = "hddffbjfckeoegieea"
-const par_five = "hddffdjfckeoegieea"
 
 test "a reload finds a floor as it was left, with its steps for Undo" {
   suitcase = css(`[aria-label="Colonel Sapphire's suitcase"]`)
@@ -68,13 +60,13 @@ test "a resumed floor can be cleared, and then starts afresh" {
 
 test "a link's floor is resumed, but not by a design that differs in one door" {
   tab = open_hotel()
-  follow(tab, par_five)
+  follow_link(tab, designs.par_five)
   press_all(tab, "down right")
   tab.reload()
   wait(1s)
   press_all(tab, "h")
   expect score(tab)[..2] == ["2", "5"] and report(tab).ends_with("You can finish in 3 pushes.")
-  follow(tab, par_three)
+  follow_link(tab, designs.par_three)
   expect score(tab)[..2] == ["0", "3"] and tab.is_disabled("Undo")
 }
 
@@ -82,10 +74,10 @@ test "floor 13 has one attempt, at the design last moved on, from the board or a
   tab = open_hotel()
   play_draft(tab)
   press_all(tab, "right")
-  follow(tab, par_five)
-  follow(tab, par_three)
+  follow_link(tab, designs.par_five)
+  follow_link(tab, designs.par_three)
   expect score(tab)[..2] == ["1", "3"]
-  follow(tab, par_five)
+  follow_link(tab, designs.par_five)
   press_all(tab, "down right")
   play_draft(tab)
   expect score(tab)[..2] == ["0", "3"]
@@ -184,7 +176,7 @@ test "a refused link goes back to a floor that was left cleared, and finds it at
   tab = open_hotel()
   press_all(tab, "right down")
   click_board(tab)
-  follow(tab, each("bbhaa", "bbhjjhaaacaikko"))
+  follow_link(tab, each(designs.damaged, designs.hopeless))
   expect score(tab) == ["0", "2", "2"] and tab.is_disabled("Undo")
 }
 
@@ -223,7 +215,7 @@ test "a damaged attempt starts its floor afresh, and costs nothing else" {
 test "results and a design from before there were attempts open as they did" {
   tab = open_hotel()
   tab.store(:local, "ledger", `{"best":[[1,2],[7,8]],"floor":7}`)
-  tab.store(:local, "draft", `"bbhaaacaiaco"`)
+  store_draft(tab, designs.old_front_door)
   tab.store(:session, "place", none)
   tab.reload()
   expect score(tab) == ["0", "6", "8"] and tab.texts(css(".total")) == ["5 of 45 stars"]

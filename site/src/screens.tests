@@ -1,8 +1,10 @@
 // Tests that what the player needs is on the screen, with nothing over it.
 import test_tabs { BoundingBox, BrowserTab, css, wait }
+import ./designs
 import ./floors
 import ./steps {
-  click_board, click_floor, hopeless_notice, jams_notice, notice, open_hotel, report, score,
+  click_board, click_floor, follow_link, hopeless_notice, jams_notice, notice, open_hotel, report,
+  score,
 }
 
 with test_tabs
@@ -76,7 +78,7 @@ test "no message covers a button of the drawing board or of a lobby" {
   for _ in 0..3 { tab.click("Copy link") }
   expect_nothing_covered(tab, copied)
   click_floor(tab, 1)
-  tab.visit("/#plan=bbhaa")
+  follow_link(tab, designs.damaged)
   expect_nothing_covered(tab, "That link is damaged")
 }
 
@@ -170,7 +172,7 @@ test "words that take three lines of a short phone move neither the lobby nor th
   tab = open_sized(375, 553)
 
   // One push sends three suitcases up.
-  tab.visit("/#plan=bbhfbhjbhnbhealecoiamkapmanmcqaaa")
+  follow_link(tab, "bbhfbhjbhnbhealecoiamkapmanmcqaaa")
   wait(500ms)
   parts = css(".room > svg, .report, .controls")
   before = tab.bounding_boxes(parts)

@@ -1,15 +1,27 @@
 // What page tests do to the hotel, and how they read its drawing back. Each `open_` step opens a
 // new tab, and the others work in the one that they're given.
 import test_tabs { BrowserTab, css, open_blank_tab, role, wait }
+import ./designs
 import ./floors
 import ./grid { Heading }
 
 // The sound is off, since only Chromium can play it, and tests run far slower there.
-pub fn open_hotel(address: Str = "/") -> BrowserTab {
+fn open_quietly(address: Str) -> BrowserTab {
   tab = open_blank_tab()
   tab.store(:local, "sound", "false")
   tab.visit(address)
   tab
+}
+
+pub fn open_hotel() -> BrowserTab { open_quietly("/") }
+
+// Neither waits for the concierge, who solves a small design at once.
+pub fn open_link(code: Str) -> BrowserTab { open_quietly(designs.link_to(code)) }
+pub fn follow_link(tab: BrowserTab, code: Str) { tab.visit(designs.link_to(code)) }
+
+// The tab hears of it as another tab's edit.
+pub fn store_draft(tab: BrowserTab, code: Str, is_heard: Bool = true) {
+  tab.store(:local, "draft", designs.as_saved(code), is_heard: is_heard)
 }
 
 pub fn open_floor(number: Int) -> BrowserTab {

@@ -1,9 +1,9 @@
 // Tests that pushing a door back counts as an Undo.
 import test_tabs { BrowserTab, becomes_true, css, wait }
-import ./helpers { trap }
+import ./designs
 import ./steps {
-  angle_of, bellhop, click_push, hopeless_notice, notice, open_floor, open_hotel, press_all, report,
-  score,
+  angle_of, bellhop, click_push, follow_link, hopeless_notice, notice, open_floor, open_hotel,
+  open_link, press_all, report, score,
 }
 
 with test_tabs
@@ -94,8 +94,7 @@ test "a push of another door counts, though it turns the last one back" {
 test "it works by a click on floor 13, with Warnings off" {
   tab = open_hotel()
   tab.click("Warnings")
-  tab.visit("/#plan=hddffdjfckeoegieea")
-  wait(1s)
+  follow_link(tab, designs.par_five)
   click_push(tab, "B counterclockwise from column 3, row 3")
   click_push(tab, "B clockwise from column 3, row 4")
   expect score(tab)[0] == "0" and report(tab) == took_back
@@ -144,8 +143,7 @@ test "an attempt from before this was free keeps its count, and its pushes can b
 }
 
 test "the notice doesn't blink, even where a cross doesn't turn back" {
-  tab = open_hotel(address: "/#plan=jbeddhhdbjfckgiicoiea")
-  wait(1s)
+  tab = open_link("jbeddhhdbjfckgiicoiea")
   play(tab, "left")
   always(() => notice(tab) != "", () => play(tab, "up down right"))
   expect score(tab)[0] == "1" and report(tab) == took_back
@@ -161,8 +159,7 @@ test "a hint in between makes no difference, and goes with the push" {
 
 test "it cancels Way back, as any push does" {
   set_time_limit(120s)
-  tab = open_hotel(address: trap)
-  wait(1s)
+  tab = open_link(designs.trap)
   tab.click("Warnings")
   click_push(tab, "G counterclockwise from column 1, row 5")
   play(tab, "right left h")

@@ -1,8 +1,8 @@
 import test_tabs { BrowserTab, becomes_true, css, wait }
-import ./helpers { trap }
+import ./designs
 import ./steps {
-  bellhop, click_board, click_floor, click_push, hopeless_notice, jams_notice, notice, open_floor,
-  open_hotel, press_all, report, score,
+  bellhop, click_board, click_floor, click_push, follow_link, hopeless_notice, jams_notice, notice,
+  open_floor, open_link, press_all, report, score,
 }
 
 with test_tabs
@@ -63,8 +63,7 @@ test "with Warnings off, only a hint offers Way back, until more than a walk has
 }
 
 test "floor 13 has the notice and the way back too, and they cost no stars" {
-  tab = open_hotel(address: "/#plan=lhcjjhnjbkgqmgkika")
-  wait(1s)
+  tab = open_link(designs.par_one)
   tab.click(css(".handle[aria-label*='B counterclockwise']"))
   wait(4s)
   expect notice(tab) == jams_notice
@@ -76,8 +75,7 @@ test "floor 13 has the notice and the way back too, and they cost no stars" {
 
 test "a hint that's given up offers Way back, with no notice" {
   set_time_limit(120s)
-  tab = open_hotel(address: trap)
-  wait(1s)
+  tab = open_link(designs.trap)
   click_push(tab, "G counterclockwise from column 1, row 5")
   tab.click("Hint")
   always(() => notice(tab) == "", () => wait(10s))
@@ -88,8 +86,7 @@ test "a hint that's given up offers Way back, with no notice" {
 
 test "a step that the concierge gives up on is passed over, and nothing moves while he thinks" {
   set_time_limit(120s)
-  tab = open_hotel(address: trap)
-  wait(1s)
+  tab = open_link(designs.trap)
   tab.click("Warnings")
   click_push(tab, "G counterclockwise from column 1, row 5")
   press_all(tab, "right h")
@@ -128,7 +125,7 @@ test "leaving the floor cancels it, for another floor, the drawing board or a li
   match each("floor", "board", "link") {
     "floor" => click_floor(tab, 1)
     "board" => click_board(tab)
-    else => tab.visit("/#plan={helpers.endless_design}")
+    else => follow_link(tab, designs.endless)
   }
 
   wait(2s)
@@ -163,13 +160,11 @@ test "once Undo has forgotten every step that would do, it restarts, and that ca
 }
 
 // From a step beside the start of each of these, a search takes longer than the concierge will.
-const par_six = "/#plan=jjbbbbffbbfbhdchhclhcjbbnfcfbcnjcldbkgieeokanogqgca"
-const par_seven = "/#plan=ldclhcdhcjfbffcnfbhhcfjbbfcddbhdbfbbjjbnjbmikcgqkgnmea"
+const par_six = "jjbbbbffbbfbhdchhclhcjbbnfcfbcnjcldbkgieeokanogqgca"
+const par_seven = "ldclhcdhcjfbffcnfbhhcfjbbfcddbhdbfbbjjbnjbmikcgqkgnmea"
 
-fn open_link(address: Str) -> BrowserTab {
-  tab = open_hotel(address: address)
+fn wait_for_lobby(tab: BrowserTab) {
   expect becomes_true(10s, () => tab.count(css(".waiting")) == 0)
-  tab
 }
 
 fn ask_for_hint(tab: BrowserTab) {
@@ -180,6 +175,7 @@ fn ask_for_hint(tab: BrowserTab) {
 test "after a restart and a walk, a hint finds par, and B doesn't go back into the game before" {
   set_time_limit(120s)
   tab = open_link(par_six)
+  wait_for_lobby(tab)
 
   // The unasked checks would take most of the time.
   tab.click("Warnings")
@@ -199,6 +195,7 @@ test "after a restart and a walk, a hint finds par, and B doesn't go back into t
 test "after a walk from the start, following the hints clears the floor at par" {
   set_time_limit(480s)
   tab = open_link(par_seven)
+  wait_for_lobby(tab)
   tab.click("Warnings")
   press_all(tab, "down")
   for left in reverse 1..=7 {

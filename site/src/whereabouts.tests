@@ -1,7 +1,11 @@
 // Tests that a tab keeps its place in the hotel.
 import test_tabs { BrowserTab, css, wait }
+import ./designs { link_to }
 import ./floors
-import ./steps { click_board, click_floor, open_floor, open_hotel, play_draft, press_all, score }
+import ./steps {
+  click_board, click_floor, follow_link, open_floor, open_hotel, open_link, play_draft, press_all,
+  score, store_draft,
+}
 
 with test_tabs
 
@@ -37,18 +41,18 @@ test "a reload stays on the board, or on my design until another tab changes tha
   expect heading(tab) == board and tab.count(css("[data-door]")) == 0
 }
 
-const par_five = "/#plan=hddffdjfckeoegieea"
-
 test "Back reopens a friend's floor that was left, and Forward leaves it again" {
   tab = open_floor(5)
-  tab.visit(par_five)
+  follow_link(tab, designs.par_five)
   press_all(tab, "down")
   click_floor(tab, 7)
   tab.back()
-  expect heading(tab) == missing and score(tab)[..2] == ["1", "5"] and tab.address() == par_five
+  expect heading(tab) == missing
+    and score(tab)[..2] == ["1", "5"]
+    and tab.address() == link_to(designs.par_five)
   tab.forward()
   expect heading(tab) == "The Tea Room" and tab.address() == "/"
-  tab.visit("/#plan=lhcjjhnjbkgqmgkika")
+  follow_link(tab, designs.par_one)
   press_all(tab, "up")
   tab.press("enter")
   expect heading(tab) == board
@@ -58,23 +62,23 @@ test "Back reopens a friend's floor that was left, and Forward leaves it again" 
 
 test "a refused link leaves a friend's floor open, through a reload, and Back still leaves it" {
   tab = open_floor(5)
-  tab.visit(par_five)
+  follow_link(tab, designs.par_five)
   press_all(tab, "down")
-  tab.visit("/#plan={each("bbhaa", "bbhjjhaaacaikko")}")
+  follow_link(tab, each(designs.damaged, designs.hopeless))
   for _ in 0..2 {
     expect heading(tab) == missing and score(tab)[..2] == ["1", "5"] and tab.address() == "/"
     tab.reload()
   }
 
   tab.back()
-  expect heading(tab) == missing and tab.address() == par_five
+  expect heading(tab) == missing and tab.address() == link_to(designs.par_five)
   tab.back()
   expect heading(tab) == "The Triangle Bar"
 }
 
 test "on a phone, Back shows the friend's floor, and not the panel that it was left by" {
   set_time_limit(120s)
-  tab = open_hotel(address: par_five)
+  tab = open_link(designs.par_five)
   tab.resize(375, 553)
   click_floor(tab, 16)
   tab.back()
@@ -93,9 +97,9 @@ test "a page that Back wakes up goes to where the tab has been since" {
   expect heading(tab) == "The Tea Room"
 }
 
-table Design | code: Str            | par: Str {
-  first      | "hddffbjfckeoegieea" | "3"
-  one_door   | "bbhaaacaiaco"       | "2"
+table Design | code: Str              | par: Str {
+  par_three  | designs.par_three      | "3"
+  front_door | designs.old_front_door | "2"
 }
 
 type Number = Int where it == 1 or it == 3
@@ -130,7 +134,7 @@ data Visitor {
 // What the tabs share. `begun` has the floors that have an attempt, and `design_begun` floor 13's.
 data Hotel {
   last_opened: Number = 1,
-  draft: Design = :first,
+  draft: Design = :par_three,
   begun: Set<Int> = Set(),
   design_begun: Design? = none,
 }
@@ -190,7 +194,7 @@ fn Visitor.expect_in_place(self) {
     }
   }
 
-  expect @tab.address() == if @history[@at] is some(link) { "/#plan={link.code}" } else { "/" }
+  expect @tab.address() == if @history[@at] is some(link) { link_to(link.code) } else { "/" }
 
   if @place != :board {
     expect score(@tab)[0] == if @has_pushed { "1" } else { "0" }
@@ -220,8 +224,8 @@ test "whatever two tabs do, each keeps its own place, its attempt and its links"
         visitor.come_to(:own(hotel.draft), hotel)
       }
       :redraw => {
-        hotel.draft = if hotel.draft == :first { :one_door } else { :first }
-        tab.store(:local, "draft", "\"{hotel.draft.code}\"")
+        hotel.draft = if hotel.draft == :par_three { :front_door } else { :par_three }
+        store_draft(tab, hotel.draft.code)
       }
       :push => visitor.push_once(edit hotel)
       :reload => {
@@ -235,14 +239,14 @@ test "whatever two tabs do, each keeps its own place, its attempt and its links"
         visitor.come_to(:numbered(hotel.last_opened), hotel)
       }
       :link(design) => if visitor.history[visitor.at] != design {
-        tab.visit("/#plan={design.code}")
+        follow_link(tab, design.code)
         visitor.add_address(design)
         visitor.come_to(:sent(design), hotel)
       }
 
       // It leaves a lobby as it is. From the board it goes back to one, which has its own test.
       :damaged_link => if visitor.place != :board {
-        tab.visit("/#plan=bbhaa")
+        follow_link(tab, designs.damaged)
         visitor.add_address(none)
       }
       :back => visitor.go_through_history(visitor.at - 1, edit hotel)
@@ -256,9 +260,7 @@ test "whatever two tabs do, each keeps its own place, its attempt and its links"
 test "a reload on my design waits for its par, and leaving the waiting room is final" {
   set_time_limit(120s)
   tab = open_hotel()
-
-  // This is the Penthouse, which takes the concierge many frames.
-  tab.store(:local, "draft", `"bbhjbhddchddffbdhchhcbjbjjccapcejegqgiikiackkkko"`)
+  store_draft(tab, designs.penthouse)
   click_board(tab)
   wait(5s)
   tab.click("Play")
