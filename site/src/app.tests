@@ -1,5 +1,8 @@
 import test_tabs { css, open_tab, role, wait }
-import ./steps { angle_of, click_push, open_floor, open_hotel, place_of, press_all, report, score }
+import ./steps {
+  angle_of, bellhop, click_board, click_floor, click_push, open_floor, open_hotel, place_of,
+  press_all, press_slowly, report, score,
+}
 
 with test_tabs
 
@@ -34,6 +37,30 @@ test "the keys walk for free, and push when there's a wing in the way" {
   expect report(tab) == "Door B set off A and C." and score(tab)[0] == "2"
 }
 
+test "W, A, S and D go as the arrows do, and Ctrl+Z and Ctrl+Shift+Z undo and redo" {
+  tab = open_floor(2)
+  press_slowly(tab, "w s")
+  expect score(tab)[0] == "2"
+  press_all(tab, "ctrl+z")
+  expect score(tab)[0] == "1" and bellhop(tab) == (2.0, 1.0)
+  press_all(tab, "ctrl+shift+z")
+  expect score(tab)[0] == "2" and bellhop(tab) == (2.0, 3.0)
+  press_slowly(tab, "d w")
+  expect tab.has_text(css(".ending"), "Cleared in 4 pushes.")
+  click_floor(tab, 1)
+  press_slowly(tab, "d a")
+  expect score(tab)[0] == "0" and report(tab) == "Took that push back."
+}
+
+test "keys that are pressed on the drawing board don't reach the floor that was left" {
+  tab = open_floor(3)
+  press_all(tab, "right")
+  click_board(tab)
+  press_slowly(tab, "right right z r")
+  click_floor(tab, 3)
+  expect score(tab)[0] == "1" and bellhop(tab) == (2.0, 2.0) and tab.is_disabled("Redo")
+}
+
 test "a held key stops at a wing" {
   tab = open_floor(3)
   tab.key_down("right")
@@ -49,6 +76,19 @@ test "a click on the floor walks there, or says why not" {
   expect place_of(tab, "The bellhop") == (250.0, 50.0) and score(tab)[0] == "0"
   tab.click(css(".tile[x='0'][y='100']"))
   expect report(tab) == "The bellhop can't walk there from here."
+}
+
+test "a click on the floor does nothing while a door is turning" {
+  cell = css(".tile[x='200'][y='100']")
+  tab = open_floor(3)
+  tab.press("right")
+  wait(100ms)
+  tab.click(cell)
+  wait(4s)
+  expect bellhop(tab) == (2.0, 2.0) and report(tab) == "Door A turned alone."
+  tab.click(cell)
+  wait(4s)
+  expect bellhop(tab) == (3.0, 2.0) and score(tab)[0] == "1"
 }
 
 test "a guest can't be walked through" {

@@ -1,8 +1,8 @@
 import test_tabs { becomes_true, css, open_tab, wait }
 import ./designs { link_to }
 import ./steps {
-  click_board, follow_link, open_board, open_hotel, open_link, place_of, press_all, report, score,
-  store_draft,
+  bellhop, click_board, follow_link, open_board, open_hotel, open_link, place_of, press_all, report,
+  score, store_draft,
 }
 
 with test_tabs
@@ -34,6 +34,17 @@ test "a floor from a link can be cleared, and leaves the player's own draft alon
   press_all(tab, "right down")
   tab.click("To the drawing board")
   expect tab.count(css("[data-door]")) == 3 and tab.address() == "/"
+}
+
+test "Play again on a friend's floor keeps its link, can be undone, and records no result" {
+  tab = open_link(designs.par_one)
+  press_all(tab, "up")
+  tab.click("Play again")
+  wait(4s)
+  expect score(tab) == ["0", "1", "–"] and bellhop(tab) == (5.0, 6.0)
+  expect tab.address() == link_to(designs.par_one)
+  press_all(tab, "z")
+  expect score(tab) == ["1", "1", "–"] and tab.is_visible(css(".ending"))
 }
 
 test "a link that's damaged or hopeless says so, and opens the hotel as usual" {

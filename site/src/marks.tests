@@ -2,7 +2,10 @@ import test_tabs { BrowserTab, css, wait }
 import ./floors
 import ./game { Game }
 import ./grid { Heading }
-import ./steps { angle_of, open_floor, place_of, press_all, press_arrow, report, score }
+import ./steps {
+  angle_of, bellhop, click_floor, open_floor, place_of, press_all, press_arrow, press_slowly,
+  report, score,
+}
 
 with test_tabs
 
@@ -107,6 +110,16 @@ test "Undo, Redo and Restart's keys leave the marks and the hint alone when ther
   press_all(tab, each("z", "y", "r"))
   expect report(tab).starts_with("Jammed!") and tab.count(css(".loop")) == 1
   expect tab.count(css(".hinted")) == 1 and tab.count(css(".report.jammed")) == 1
+}
+
+test "the floor's own button takes away the hint, the marks and the words, and moves nothing" {
+  tab = open_floor(5)
+  press_slowly(tab, "h right up right")
+  expect tab.count(css(".hinted")) == 1 and tab.count(css(".loop")) == 1
+  click_floor(tab, 5)
+  wait(4s)
+  expect tab.count(css(".hinted, .loop")) == 0 and report(tab) == ""
+  expect bellhop(tab) == (3.0, 1.0) and score(tab)[0] == "0"
 }
 
 type Event = go(Heading) | undo | redo | restart | hint | pause | look_at_arrow | arrow_meets_mouse

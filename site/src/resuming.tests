@@ -8,7 +8,7 @@ import ./layout
 import ./words
 import ./steps {
   angle_of, bellhop, click_board, click_floor, follow_link, open_floor, open_hotel, place_of,
-  play_draft, press_all, press_arrow, report, score, store_draft,
+  play_draft, press_all, press_arrow, press_slowly, report, score, store_draft,
 }
 
 with test_tabs
@@ -56,6 +56,19 @@ test "a resumed floor can be cleared, and then starts afresh" {
   }
 
   expect score(tab) == ["0", "2", "2"] and bellhop(tab) == (1.0, 1.0) and tab.is_disabled("Undo")
+}
+
+test "a clearing push that's undone keeps its result, and can be redone after a reload" {
+  tab = open_hotel()
+  press_slowly(tab, "right down")
+  expect tab.is_visible(css(".ending"))
+  press_all(tab, "z")
+  expect not tab.is_visible(css(".ending")) and score(tab) == ["1", "2", "2"]
+  tab.reload()
+  expect not tab.is_visible(css(".ending")) and score(tab) == ["1", "2", "2"]
+  expect tab.is_enabled("Redo")
+  press_all(tab, "y")
+  expect tab.is_visible(css(".ending")) and score(tab) == ["2", "2", "2"]
 }
 
 test "a link's floor is resumed, but not by a design that differs in one door" {

@@ -58,6 +58,11 @@ pub fn press_all(tab: BrowserTab, keys: Str) {
   wait(4s)
 }
 
+// Lets the doors stop after each key.
+pub fn press_slowly(tab: BrowserTab, keys: Str) {
+  for key in keys.words() { press_all(tab, key) }
+}
+
 // Clicks the arrow that pushes this way from this column and row, which count from 1.
 pub fn click_push(tab: BrowserTab, push: Str) {
   tab.click("Push door {push}")

@@ -3,37 +3,32 @@ import test_tabs { BrowserTab, becomes_true, css, wait }
 import ./designs
 import ./steps {
   angle_of, bellhop, click_push, follow_link, hopeless_notice, notice, open_floor, open_hotel,
-  open_link, press_all, report, score,
+  open_link, press_slowly, report, score,
 }
 
 with test_tabs
 
 const took_back = "Took that push back."
 
-// Lets the doors stop after each key.
-fn play(tab: BrowserTab, keys: Str) {
-  for key in keys.words() { press_all(tab, key) }
-}
-
 test "a push that's taken back costs no star" {
   tab = open_hotel()
-  play(tab, "right left")
+  press_slowly(tab, "right left")
   expect score(tab)[0] == "0" and report(tab) == took_back
   expect tab.is_disabled("Undo") and tab.is_enabled("Redo")
-  play(tab, "right")
+  press_slowly(tab, "right")
   expect score(tab)[0] == "1" and report(tab) == "Door A turned alone." and tab.is_disabled("Redo")
-  play(tab, "down")
+  press_slowly(tab, "down")
   expect tab.is_visible("Cleared in 2 pushes. It can't be done in fewer.")
   expect tab.count(css(".ending .earned")) == 3 and score(tab) == ["2", "2", "2"]
 }
 
 test "several can be taken back in a row, and Redo brings each back" {
   tab = open_floor(8)
-  play(tab, "left down down down left")
+  press_slowly(tab, "left down down down left")
   expect score(tab)[0] == "2"
-  play(tab, "right up")
+  press_slowly(tab, "right up")
   expect score(tab)[0] == "1"
-  play(tab, "up up")
+  press_slowly(tab, "up up")
   expect score(tab)[0] == "0" and bellhop(tab) == (2.0, 1.0)
   for _ in 0..2 { tab.click("Redo") }
   expect score(tab)[0] == "2" and tab.is_disabled("Redo")
@@ -41,9 +36,9 @@ test "several can be taken back in a row, and Redo brings each back" {
 
 test "from another wing, the doors turn and carry the bellhop, and he stays where they leave him" {
   tab = open_floor(4)
-  play(tab, "right right down")
+  press_slowly(tab, "right right down")
   expect score(tab)[0] == "2"
-  play(tab, "up up")
+  press_slowly(tab, "up up")
   tab.press("left")
   var turning = List<Str>()
   for _ in 0..20 {
@@ -63,12 +58,12 @@ test "from another wing, the doors turn and carry the bellhop, and he stays wher
 
 test "a jam and a reload in between make no difference, and a dead end is still one" {
   tab = open_floor(14)
-  play(tab, "up right up left")
+  press_slowly(tab, "up right up left")
   expect score(tab)[0] == "2"
-  play(tab, "down down")
+  press_slowly(tab, "down down")
   expect report(tab) == "Jammed! Doors C, D and F make a loop that drives C both ways."
   tab.reload()
-  play(tab, "up right")
+  press_slowly(tab, "up right")
   expect score(tab)[0] == "1" and report(tab) == took_back and notice(tab) == hopeless_notice
   tab.click("Way back")
   wait(2s)
@@ -77,7 +72,7 @@ test "a jam and a reload in between make no difference, and a dead end is still 
 
 test "after a restart there's no push to take back" {
   tab = open_hotel()
-  play(tab, "right r down")
+  press_slowly(tab, "right r down")
   expect score(tab)[0] == "1" and report(tab) == "Door A turned alone."
   tab.click("Undo")
   expect score(tab)[0] == "0"
@@ -87,7 +82,7 @@ test "after a restart there's no push to take back" {
 
 test "a push of another door counts, though it turns the last one back" {
   tab = open_floor(7)
-  play(tab, "left up right right left")
+  press_slowly(tab, "left up right right left")
   expect score(tab)[0] == "2" and report(tab) == "Door B set off D."
 }
 
@@ -113,13 +108,13 @@ test "a push back that doesn't put everything back counts, with its usual words"
     (2, "up left right", "3", "Door A set off B. Colonel Sapphire went up."),
   )
   tab = open_floor(floor)
-  play(tab, keys)
+  press_slowly(tab, keys)
   expect score(tab)[0] == pushes and report(tab) == said and tab.is_disabled("Redo")
 }
 
 test "a cross that doesn't turn back makes no difference, since it looks the same" {
   tab = open_floor(8)
-  play(tab, "left down down left right down")
+  press_slowly(tab, "left down down left right down")
   expect score(tab)[0] == "1" and report(tab) == took_back and bellhop(tab) == (2.0, 4.0)
   tab.reload()
   expect score(tab)[0] == "1" and bellhop(tab) == (2.0, 4.0) and tab.is_enabled("Redo")
@@ -135,25 +130,25 @@ test "an attempt from before this was free keeps its count, and its pushes can b
   )
   tab.reload()
   expect score(tab)[0] == "2" and tab.is_disabled("Redo")
-  play(tab, "right")
+  press_slowly(tab, "right")
   expect score(tab)[0] == "1" and report(tab) == took_back
   tab.reload()
-  play(tab, "y")
+  press_slowly(tab, "y")
   expect score(tab)[0] == "2"
 }
 
 test "the notice doesn't blink, even where a cross doesn't turn back" {
   tab = open_link("jbeddhhdbjfckgiicoiea")
-  play(tab, "left")
-  always(() => notice(tab) != "", () => play(tab, "up down right"))
+  press_slowly(tab, "left")
+  always(() => notice(tab) != "", () => press_slowly(tab, "up down right"))
   expect score(tab)[0] == "1" and report(tab) == took_back
 }
 
 test "a hint in between makes no difference, and goes with the push" {
   tab = open_hotel()
-  play(tab, "right h")
+  press_slowly(tab, "right h")
   expect tab.count(css(".hinted")) == 1
-  play(tab, "left")
+  press_slowly(tab, "left")
   expect score(tab)[0] == "0" and report(tab) == took_back and tab.count(css(".hinted")) == 0
 }
 
@@ -162,7 +157,7 @@ test "it cancels Way back, as any push does" {
   tab = open_link(designs.trap)
   tab.click("Warnings")
   click_push(tab, "G counterclockwise from column 1, row 5")
-  play(tab, "right left h")
+  press_slowly(tab, "right left h")
   expect becomes_true(10s, () => tab.is_visible("Way back"))
   tab.click("Way back")
   expect report(tab) == "The concierge is thinking…" and score(tab)[0] == "2"
@@ -175,7 +170,7 @@ test "it works by a tap, and a double click takes back just one push" {
   set_time_limit(120s)
   tab = open_floor(3)
   tab.set_reduced_motion(true)
-  play(tab, "up right")
+  press_slowly(tab, "up right")
   tab.double_click("Push door A counterclockwise from column 2, row 1")
   wait(1s)
   expect score(tab)[0] == "1" and report(tab) == took_back

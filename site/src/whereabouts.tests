@@ -3,8 +3,8 @@ import test_tabs { BrowserTab, css, wait }
 import ./designs { link_to }
 import ./floors
 import ./steps {
-  click_board, click_floor, follow_link, open_floor, open_hotel, open_link, play_draft, press_all,
-  score, store_draft,
+  click_board, click_floor, follow_link, jams_notice, notice, open_floor, open_hotel, open_link,
+  play_draft, press_all, score, store_draft,
 }
 
 with test_tabs
@@ -58,6 +58,34 @@ test "Back reopens a friend's floor that was left, and Forward leaves it again" 
   expect heading(tab) == board
   tab.back()
   expect heading(tab) == missing and score(tab)[..2] == ["0", "1"]
+}
+
+test "Back and Forward go through two links in a row, and find each attempt" {
+  tab = open_floor(3)
+  press_all(tab, "right")
+  follow_link(tab, designs.par_five)
+  press_all(tab, "down")
+  follow_link(tab, designs.par_one)
+  for _ in 0..2 { tab.back() }
+  expect heading(tab) == "The Gallery" and score(tab)[0] == "1" and tab.address() == "/"
+  tab.forward()
+  expect heading(tab) == missing and score(tab)[..2] == ["1", "5"]
+  tab.forward()
+  expect heading(tab) == missing and score(tab)[..2] == ["0", "1"]
+}
+
+test "a refused link goes from the board to the last lobby, even after a reload" {
+  tab = open_floor(11)
+  press_all(tab, "down")
+  click_board(tab)
+  tab.reload()
+  follow_link(tab, designs.hopeless)
+  for _ in 0..2 {
+    wait(4s)
+    expect heading(tab) == "The Ballroom" and score(tab)[0] == "1" and tab.address() == "/"
+    expect notice(tab) == jams_notice and tab.is_visible("Way back")
+    tab.reload()
+  }
 }
 
 test "a refused link leaves a friend's floor open, through a reload, and Back still leaves it" {
