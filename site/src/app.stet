@@ -10,6 +10,7 @@ import ./links { BrowserCopier, Copier }
 import ./lookout
 import ./sound { BrowserSpeaker, Speaker }
 import ./stage { Stage }
+import ./whereabouts
 
 with Copier = BrowserCopier {}, Speaker = BrowserSpeaker {}
 
@@ -45,7 +46,7 @@ view Page() {
         :lobby => <Stage/>
         :drawing_board => <DrawingBoard/>
         :waiting_room => <p class="story waiting" role="status">
-          if lift.destination is :own_design(_) {
+          if whereabouts.place is :own_design(_) {
             "The concierge is inspecting your design…"
           } else {
             "The concierge is inspecting the floor that you were sent…"

@@ -72,7 +72,7 @@ pub view DrawingBoard() {
       <button
         class="primary"
         disabled={@verdict is not :sound(_)}
-        on.click={if @verdict is :sound(floor) { lift.go_to(floor) }}
+        on.click={if @verdict is :sound(floor) { lift.go_to_own_design(floor) }}
       >
         <Icon name={icons.play}/>"Play"
       </button>

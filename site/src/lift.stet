@@ -1,10 +1,12 @@
-// Takes the player from one part of the hotel to another.
+// Takes the player from one part of the hotel to another. The screen follows `whereabouts.place`: a
+// button changes both at once, and `travel` catches up when the browser has changed the place.
 import widgets/toasts
 import ./blueprint { Blueprint }
 import ./draft { Verdict }
 import ./floors { Floor }
 import ./links
 import ./play
+import ./progress
 import ./whereabouts { Place }
 
 // The player is in the waiting room while a design is being solved for its par.
@@ -12,46 +14,47 @@ pub type Screen = lobby | drawing_board | waiting_room
 
 pub var screen = Screen.lobby
 
+// The place that `play.floor` was opened as. A refused link comes back to it.
+var last_lobby = Place.numbered(play.floor.number)
+
 pub live floor_number = if @screen == :lobby { play.floor.number } else { floors.missing }
 
-// The floor that's being played, or that was last.
-var played = Place.numbered(play.floor.number)
-
-live shown: Place? = match @screen {
-  :lobby => @played
-  :drawing_board => :drawing_board
-  :waiting_room => none
-}
-
-pub live destination: Place = if links.code is some(code) {
-  :sent_design(code)
-} else {
-  whereabouts.place
-}
-
-// It's a numbered floor, or the design that's on the drawing board.
-pub fn go_to(floor: Floor) {
-  play.open(floor, is_on_screen: @screen == :lobby and floor == play.floor)
-  @played = if floor.number == floors.missing {
-    :own_design(draft.design.code())
-  } else {
-    :numbered(floor.number)
+fn is_showing(place: Place) -> Bool {
+  match @screen {
+    :lobby => place == @last_lobby
+    :drawing_board => place == :drawing_board
+    :waiting_room => false
   }
+}
 
-  arrive(:lobby)
+pub fn go_to(floor: Floor) { go_to_lobby(floor, :numbered(floor.number)) }
+
+// The floor is the one that the drawing board's design makes.
+pub fn go_to_own_design(floor: Floor) { go_to_lobby(floor, :own_design(draft.design.code())) }
+
+fn go_to_lobby(floor: Floor, place: Place) {
+  show_lobby(floor, place)
+  arrive(place)
   Window.focus("room")
 }
 
 pub fn go_to_drawing_board() {
   play.leave()
+  @screen = :drawing_board
   arrive(:drawing_board)
 }
 
-// This becomes the destination, which stops `travel` if it's still at work.
-fn arrive(next: Screen) {
-  @screen = next
-  whereabouts.move_to(@shown else panic("nobody stays in the waiting room"))
-  links.leave()
+// Every lobby is opened here.
+fn show_lobby(floor: Floor, take place: Place) {
+  if place is :numbered(number) { progress.visit(number) }
+  if is_showing(place) { play.reopen() } else { play.open(floor) }
+  @last_lobby = place
+  @screen = :lobby
+}
+
+// Changing the place stops `travel`, if it's still at work.
+fn arrive(place: Place) {
+  whereabouts.move_to(place)
 
   // On a phone, the elevator's panel is below the rest.
   Window.scroll_to("top")
@@ -59,12 +62,13 @@ fn arrive(next: Screen) {
 
 // Catches up after a load, or a change of address that the browser has made.
 task travel {
-  restart on links.code, @destination
+  restart on links.code, whereabouts.place
 
-  if links.code is not none { whereabouts.enter_link() } else if @shown == @destination { return }
+  // A link is opened afresh, even if a refused one has left its floor showing.
+  if links.code is none and is_showing(whereabouts.place) { return }
 
-  match copy @destination {
-    :numbered(_) => go_to(@destination.numbered_floor())
+  match copy whereabouts.place {
+    :numbered(_) => go_to(whereabouts.numbered_floor())
     :drawing_board => go_to_drawing_board()
     :own_design(code) => await return_to_design(code)
     :sent_design(code) => await follow_link(code)
@@ -75,7 +79,7 @@ task travel {
 fn return_to_design(code: Str) {
   if code != draft.design.code() { return go_to_drawing_board() }
   :sound(floor) = await inspect(draft.design, draft.own_story) else return go_to_drawing_board()
-  open_design(floor, :own_design(code))
+  show_lobby(floor, :own_design(code))
 }
 
 fn follow_link(code: Str) {
@@ -87,7 +91,7 @@ fn follow_link(code: Str) {
   )
   :sound(floor) = verdict
     else return refuse("The concierge couldn't clear the floor in that link, so it stays shut.")
-  open_design(floor, :sent_design(code))
+  show_lobby(floor, :sent_design(code))
 
   // Back first scrolls to where the floor was left, which on a phone is the elevator's panel.
   _ = await Window.next_frame()
@@ -100,17 +104,11 @@ fn inspect(take design: Blueprint, story: Str) -> Verdict {
   await draft.inspect(design, story)
 }
 
-fn open_design(floor: Floor, take place: Place) {
-  play.open(floor)
-  @played = place
-  @screen = :lobby
-}
-
 fn refuse(reason: Str) {
   toasts.show(reason, kind: :error)
 
   // The floor that was open before is opened again, since it may have been left cleared.
-  if @screen != :lobby { play.open(play.floor) }
+  if @screen != :lobby { show_lobby(play.floor, @last_lobby) }
   links.forget()
-  arrive(:lobby)
+  arrive(@last_lobby)
 }

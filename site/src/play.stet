@@ -12,7 +12,7 @@ import ./way_back
 import ./whereabouts
 import ./words
 
-pub var floor = whereabouts.place.numbered_floor()
+pub var floor = whereabouts.numbered_floor()
 pub var game = cloakroom.collect(@floor)
 
 // This goes up whenever the position changes by more than a walk.
@@ -82,17 +82,15 @@ task animate {
   }
 }
 
-// The lobby that's on screen stays as it is, whatever another tab has saved, unless it's cleared.
-pub fn open(chosen: Floor, is_on_screen: Bool = false) {
-  if chosen.number != floors.missing { progress.visit(chosen.number) }
-  if not is_on_screen {
-    @floor = chosen
-    @game = cloakroom.collect(chosen)
-    leave_position()
-  } else if @lobby.is_cleared() {
-    restart()
-  }
+pub fn open(chosen: Floor) {
+  @floor = chosen
+  @game = cloakroom.collect(chosen)
+  leave()
+}
 
+// The lobby that's on screen stays as it is, whatever another tab has saved, unless it's cleared.
+pub fn reopen() {
+  if @lobby.is_cleared() { restart() }
   settle()
 }
 

@@ -1,7 +1,7 @@
-// Where this tab is while its address has no link, so that a reload, Back or Forward can come back
-// there.
+// Where this tab is. That leads, and lift.stet brings the screen into line with it.
 import json { Json }
 import ./floors { Floor }
+import ./links
 import ./progress
 
 // A design is known by its code.
@@ -9,32 +9,55 @@ pub type Place = numbered(Int) | drawing_board | own_design(Text) | sent_design(
 Place is Json { is_saved = true }
 
 const place_key = "place"
-const outside_key = "place-outside-link"
+const home_key = "place-outside-link"
 
-// These only differ after a refused link, which can leave a friend's floor open with no link.
-pub var place = recall(place_key) else :numbered(progress.last_floor.number)
-var last_outside_link = recall(outside_key) else :numbered(progress.last_floor.number)
+// Where the tab last was outside a link, which is where Back or Forward out of one goes.
+var home = recall(home_key) else :numbered(progress.last_floor.number)
 
-// This is the floor that was last opened, if the place isn't a numbered one.
-pub fn Place.numbered_floor(self) -> Floor {
-  (if self is :numbered(number) { floors.numbered(number) } else { none }) else progress.last_floor
+// A reload or a refused link leaves the tab where it was, even on a friend's floor with no link in
+// the address. That only lasts until its next move or link.
+var stopover: Place? = recall(place_key) else :numbered(progress.last_floor.number)
+
+live place_without_link: Place = @stopover else @home
+
+pub live place: Place = if links.code is some(code) {
+  :sent_design(code)
+} else {
+  @place_without_link
 }
 
+// The tab's own numbered floor, or else the one that was last opened in any tab.
+pub fn numbered_floor() -> Floor {
+  :numbered(number) = @place_without_link else return progress.last_floor
+  floors.numbered(number) else progress.last_floor
+}
+
+// This takes any link out of the address.
 pub fn move_to(next: Place) {
-  @place = next
-  if next is not :sent_design(_) { @last_outside_link = next }
+  if next is :sent_design(_) {
+    @stopover = next
+  } else {
+    @home = next
+    @stopover = none
+  }
+
+  links.leave()
 }
 
-pub fn enter_link() { @place = @last_outside_link }
+task end_stopover {
+  restart on links.code
+
+  if links.code is not none { @stopover = none }
+}
 
 task remember {
-  restart on @place, @last_outside_link
+  restart on @place_without_link, @home
 
   // It can't write over a result, the design or an attempt.
   claim before Storage.set(_, key, _) { key == "place" or key == "place-outside-link" }
 
-  keep(place_key, @place)
-  keep(outside_key, @last_outside_link)
+  keep(place_key, @place_without_link)
+  keep(home_key, @home)
 }
 
 fn keep(key: Str, kept: Place) {
@@ -49,7 +72,7 @@ fn recall(key: Str) -> Place? { json.try_decode<Place>(try Storage.get(:session,
 task catch_up {
   loop {
     await Window.wait_for(["visibilitychange"])
-    if recall(place_key) is some(kept) { @place = kept }
-    if recall(outside_key) is some(kept) { @last_outside_link = kept }
+    @stopover = recall(place_key) else @place_without_link
+    @home = recall(home_key) else @home
   }
 }
