@@ -1,4 +1,5 @@
 // The game that's being played, and everything that the player can do to it.
+import ./caption { Caption }
 import ./chain { Jam }
 import ./cloakroom
 import ./concierge
@@ -18,27 +19,11 @@ pub var game = cloakroom.collect(@floor)
 // This goes up whenever the position changes by more than a walk.
 pub var changes = 0
 
-// What the last move did, in words.
-var report = ""
-
-// What the concierge said. It stays good while the bellhop only walks.
-var advice = ""
-
-const thinking = "The concierge is thinking…"
-
-pub live caption: Text = if not @report.is_empty() {
-  @report
-} else if go_back.running {
-  thinking
-} else {
-  @advice
-}
+var caption = Caption()
+pub live line = @caption.line(go_back.running)
 
 // The jam that the last push ran into, which stays marked until the next move.
 pub var jam: Jam? = none
-
-// The concierge may have spoken since.
-pub live is_reporting_jam = @jam is not none and not @report.is_empty()
 
 // The push whose arrow has the pointer or the focus.
 pub var aimed: Push? = none
@@ -91,7 +76,9 @@ pub fn open(chosen: Floor) {
 // The lobby that's on screen stays as it is, whatever another tab has saved, unless it's cleared.
 pub fn reopen() {
   if @lobby.is_cleared() { restart() }
-  settle()
+  forget_hint()
+  forget_last_move()
+  stop_animation()
 }
 
 // Only a move saves the game, so that of two tabs on one floor, the last to move is kept.
@@ -109,10 +96,10 @@ fn make_move(heading: Heading) -> List<Beat> {
     progress.record(@floor.number, @game.now.pushes)
   }
 
-  @aimed = none
-  @jam = if outcome is :jammed(found) { found } else { none }
-  if outcome is :pushed(_) | :took_back(_) { leave_position() }
-  @report = words.outcome_report(outcome, before, @lobby)
+  forget_last_move()
+  if outcome is :pushed(_) | :took_back(_) { forget_position() }
+  if outcome is :jammed(found) { @jam = found }
+  @caption.tell(words.outcome_report(outcome, before, @lobby), is_about_jam: outcome is :jammed(_))
   beats_of(before, heading, outcome)
 }
 
@@ -132,7 +119,7 @@ pub fn walk_to(cell: Cell) -> Bool {
   if @lobby.is_cleared() or not @is_calm { return false }
   walk = reach.walks(@lobby).get(cell) else {
     @jam = none
-    @report = "The bellhop can't walk there from here."
+    @caption.tell(words.out_of_reach)
     return false
   }
 
@@ -157,81 +144,71 @@ pub action ask_for_hint() {
   skip if running
 
   if @lobby.is_cleared() { return }
-  advise(thinking)
+  @caption.advise(words.thinking)
   answer = await concierge.hint_for(@game)
   @hint = if answer is some(:route(route)) { route.first() } else { none }
   if answer is not some(:route(_)) { @is_stumped = true }
-  advise(words.hint_report(answer, @lobby))
+  @caption.advise(words.hint_report(answer, @lobby))
 }
 
-fn advise(said: Str) {
-  @advice = said
-  @report = ""
-}
-
-fn drop_hint() {
-  ask_for_hint.stop()
-  @hint = none
-  @advice = ""
-}
-
-pub fn undo() {
-  if not @game.can_undo() { return }
-  @game.undo()
-  save()
-  leave()
-}
-
-pub fn redo() {
-  if not @game.can_redo() { return }
-  @game.redo()
-  save()
-  leave()
-}
-
-pub fn restart() {
-  if not @game.can_restart() { return }
-  @game.restart()
-  save()
-  leave()
-}
+pub fn undo() { jump(:back(1)) }
+pub fn redo() { jump(:forward) }
+pub fn restart() { jump(:start) }
 
 // Whatever would change Undo's steps stops this first.
 pub action go_back() {
   skip if running
 
   if @game.now.pushes == 0 { return }
-  @report = ""
+  @caption.forget_report()
   count = await way_back.count_steps(@game)
-  if count is some(undos) {
-    for _ in 0..undos { @game.undo() }
-    save()
-    leave()
-  } else {
-    restart()
-  }
-
-  @report = words.way_back_report(count)
+  jump(if count is some(steps) { :back(steps) } else { :start })
+  @caption.tell(words.way_back_report(count))
 }
 
-fn leave_position() {
+type Jump = back(steps: Int) | forward | start
+
+// Goes to another of the game's positions at once. With none to go to, nothing is forgotten.
+fn jump(to: Jump) {
+  match to {
+    :back(steps) if @game.can_undo() => for _ in 0..steps { @game.undo() }
+    :forward if @game.can_redo() => @game.redo()
+    :start if @game.can_restart() => @game.restart()
+    else => return
+  }
+
+  save()
+  leave()
+}
+
+// Forgets all but the game, on leaving its position for another or for some other part of the
+// hotel.
+pub fn leave() {
+  forget_position()
+  forget_last_move()
+  stop_animation()
+}
+
+// All that the concierge has found or is still looking for, which is good while the bellhop only
+// walks.
+fn forget_position() {
   @changes += 1
   @is_stumped = false
   go_back.stop()
-  drop_hint()
+  forget_hint()
 }
 
-// Leaves the position at once, for another or for some other part of the hotel.
-pub fn leave() {
-  leave_position()
-  settle()
+fn forget_hint() {
+  ask_for_hint.stop()
+  @hint = none
+  @caption.forget_advice()
 }
 
-// Forgets what was being shown about the position before.
-fn settle() {
-  @report = ""
+// Its words, its jam's marks and the preview that led to it, none of which outlasts even a step.
+fn forget_last_move() {
+  @caption.forget_report()
   @jam = none
   @aimed = none
-  @reel = Reel()
-  drop_hint()
 }
+
+fn stop_animation() { @reel = Reel() }

@@ -27,7 +27,7 @@ pub view Stage() {
       if play.lobby.is_cleared() and play.reel.is_idle() { <Ending/> }
     </div>
     <Warning/>
-    <p class="report" class.jammed={play.is_reporting_jam} role="status">{play.caption}</p>
+    <p class="report" class.jammed={play.line.is_about_jam} role="status">{play.line.text}</p>
     <Controls/>
   </section>
 }

@@ -1,4 +1,4 @@
-// What the page calls things.
+// What the page calls things, and what it says about a game.
 import ./chain { Jam, Turn }
 import ./dead_end { Notice }
 import ./forecast { Risk }
@@ -72,6 +72,9 @@ pub fn outcome_report(outcome: Outcome, before: Lobby, after: Lobby) -> Text {
     :walked | :stayed => ""
   }
 }
+
+pub const out_of_reach = "The bellhop can't walk there from here."
+pub const thinking = "The concierge is thinking…"
 
 pub fn hint_report(answer: Answer?, lobby: Lobby) -> Text {
   match answer {
