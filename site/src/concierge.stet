@@ -1,7 +1,8 @@
 // Runs the solver between frames, so that the page never freezes while it thinks.
+import ./clearing { Answer }
 import ./game { Game }
 import ./lobby { Lobby }
-import ./solver { Answer, Search }
+import ./solver { Search }
 
 const pushes_a_frame = 400
 
@@ -10,7 +11,7 @@ pub const max_pushes = 160_000
 
 // This is none if the search was given up.
 pub fn think(take lobby: Lobby) -> Answer? {
-  claim if result is some(answer) { solver.is_right(old lobby, answer) }
+  claim if result is some(answer) { clearing.is_right(old lobby, answer) }
 
   var search = Search(lobby)
   for _ in 0..max_pushes by pushes_a_frame {
@@ -24,10 +25,10 @@ pub fn think(take lobby: Lobby) -> Answer? {
 // How long a search takes depends on where the bellhop stands. Until he has pushed, it's made from
 // the floor's start, where it's known to end in time.
 pub fn hint_for(take game: Game) -> Answer? {
-  claim if result is some(answer) { solver.is_right((old game).now.lobby, answer) }
+  claim if result is some(answer) { clearing.is_right((old game).now.lobby, answer) }
 
   if game.now.pushes > 0 { return await think(game.now.lobby) }
   answer = try await think(game.start.lobby)
-  proof solver.walking_keeps_the_answer((old game).start.lobby, (old game).now, answer)
+  proof clearing.walking_keeps_the_answer((old game).start.lobby, (old game).now, answer)
   answer
 }

@@ -1,10 +1,11 @@
 // Lobbies that can't be cleared any more, and what the player is told about one.
+import ./clearing { cannot_be_cleared }
 import ./concierge
+import ./forecast
 import ./grid { Cell }
 import ./lobby { Lobby }
 import ./reach { Push }
-import ./solver { cannot_be_cleared }
-import ./forecast
+import ./twins
 
 pub type Notice = every_push_jams | hopeless
 
@@ -46,7 +47,7 @@ fn DeadEnd.is_walk_from(self, lobby: Lobby) -> Bool {
   var there = copy self
   there.walk_to(lobby.bellhop)
   if there.lobby.bellhop != lobby.bellhop or not there.lobby.looks_like(lobby) { return false }
-  proof solver.looking_alike_stays_hopeless(there.lobby, lobby)
+  proof twins.looking_alike_stays_hopeless(there.lobby, lobby)
   true
 }
 
@@ -56,7 +57,7 @@ fn DeadEnd.walk_to(edit self, cell: Cell) {
   for heading in steps {
     spec before = @lobby
     if @lobby.walk(heading) {
-      proof solver.a_move_stays_hopeless(before, @lobby)
+      proof clearing.a_move_stays_hopeless(before, @lobby)
     }
   }
 }
@@ -65,6 +66,6 @@ fn DeadEnd.make_push(edit self, push: Push) {
   @walk_to(push.from)
   spec before = @lobby
   if @lobby.push(push.heading) is some(:turns(_)) {
-    proof solver.a_move_stays_hopeless(before, @lobby)
+    proof clearing.a_move_stays_hopeless(before, @lobby)
   }
 }

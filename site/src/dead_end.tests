@@ -2,6 +2,7 @@ import ./floors
 import ./game { Game }
 import ./grid { Heading }
 import ./helpers { FloorIndex }
+import ./solver
 
 test "a dead end has the wording that's true of it, and says nothing of the position before" {
   (floor, heading, times, notice) =

@@ -2,10 +2,10 @@
 import json { Json }
 import storage
 import ./blueprint { Blueprint, Lack, Spot }
+import ./clearing
 import ./concierge
 import ./floors { Floor }
 import ./plan { Mark }
-import ./solver
 
 // Three doors and one guest, so that there's something to change.
 const first_draft = "hddffbjfceeaegikeo"
@@ -84,11 +84,11 @@ pub type Verdict = pending | lacks(Lack) | hopeless | too_hard | sound(Floor)
 // A floor can only be played once it has been solved, since that's where its par comes from.
 pub fn inspect(take design: Blueprint, story: Str) -> Verdict {
   claim if result is :sound(floor) {
-    floor.plan == (old design).plan() and solver.is_par(floor.lobby(), floor.par)
+    floor.plan == (old design).plan() and clearing.is_par(floor.lobby(), floor.par)
   }
 
   claim if result == :hopeless {
-    plan.read((old design).plan()) is some(start) and solver.cannot_be_cleared(start)
+    plan.read((old design).plan()) is some(start) and clearing.cannot_be_cleared(start)
   }
 
   if design.lack() is some(lack) { return :lacks(lack) }

@@ -1,9 +1,9 @@
 // What a push would do, for showing before it's made.
 import ./chain { Jam, Turn }
+import ./clearing
 import ./grid { Cell, Corner, Spin }
 import ./lobby { Lobby, Party }
 import ./reach { Push, can_reach }
-import ./solver
 
 part proofs/forecast
 
@@ -94,9 +94,9 @@ pub fn risk_of(lobby: Lobby, push: Push) -> Risk? {
   claim (result == :jam) == jams(lobby, push)
   claim if result == :every_push_jams_after {
     any after: Lobby {
-      solver.is_walk_and_push(lobby, push, after)
+      reach.is_walk_and_push(lobby, push, after)
         and every_push_jams(after)
-        and solver.cannot_be_cleared(after)
+        and clearing.cannot_be_cleared(after)
     }
   }
 

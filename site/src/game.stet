@@ -4,7 +4,6 @@ import ./chain { Jam, Turn }
 import ./grid { Cell, Heading }
 import ./lobby { Load, Lobby, can_step, faces_a_wing, is_jammed, is_push, is_step, pushes_to }
 import ./reach { can_reach, walk_end }
-import ./solver
 
 part proofs/game
 
@@ -83,12 +82,6 @@ spec fn counts_lead_to(past: [Position], now: Position) -> Bool {
 spec fn counts_lead_from(now: Position, future: [Position]) -> Bool {
   (if future.last() is some(later) { counts_on(now, later) })
     and every i in 1..future.size { counts_on(future[i], future[i - 1]) }
-}
-
-// Whatever was taken back along the way, nobody clears a floor in fewer pushes than it needs.
-pub proof fn no_game_beats_par(game: Game, par: Int) {
-  require solver.is_par(game.start.lobby, par) and game.now.lobby.is_cleared()
-  claim game.now.pushes >= par
 }
 
 pub fn Game.new(lobby: Lobby) -> Game {

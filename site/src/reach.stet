@@ -1,8 +1,7 @@
 // Where the bellhop can get to without a push, and what he can push from there.
 import ./chain { Reaction }
 import ./grid { Cell, Heading }
-import ./lobby { Lobby, can_step, is_floor, only_bellhop_moved }
-import ./solver
+import ./lobby { Lobby, can_step, is_floor, only_bellhop_moved, pushes_to }
 
 part proofs/reach
 
@@ -103,9 +102,18 @@ pub spec fn has_a_wing(lobby: Lobby, push: Push) -> Bool {
   any door in lobby.doors { door.blocks(push.from, push.heading) }
 }
 
+// He can walk to the push, it doesn't jam, and it leaves the lobby `after`.
+pub spec fn is_walk_and_push(before: Lobby, push: Push, after: Lobby) -> Bool {
+  can_reach(before, push.from) and any there: Lobby {
+    there.bellhop == push.from
+      and only_bellhop_moved(before, there)
+      and pushes_to(there, push.heading, after)
+  }
+}
+
 // Walks there and pushes. The result is none if he can't get there, or finds no wing.
 pub fn make_push(edit lobby: Lobby, push: Push) -> Reaction? {
-  claim if result is some(:turns(_)) { solver.is_walk_and_push(old lobby, push, lobby) }
+  claim if result is some(:turns(_)) { is_walk_and_push(old lobby, push, lobby) }
 
   steps = try walks(lobby).get(push.from)
   for at, heading in steps {

@@ -1,133 +1,16 @@
 // A breadth-first search for the fewest pushes that clear a lobby. It works a little at a time, so
 // that the page can go on drawing.
-import ./chain { Jam, Turn }
+import ./clearing {
+  Answer, Ramble, cannot_be_cleared, is_move, is_ramble, is_right, leads_to, needs_at_least,
+}
 import ./door { Door }
 import ./game { Play, Position, is_play }
 import ./grid { Cell, Heading }
-import ./lobby { Load, Lobby, is_jammed, is_push, is_step, only_bellhop_moved, pushes_to }
-import ./reach { Push, can_reach, walk_end }
+import ./lobby { Lobby, is_step, only_bellhop_moved, pushes_to }
+import ./reach { Push, can_reach, is_walk_and_push, walk_end }
+import ./twins { are_one_floor, are_twins, could_follow, look_alike, place }
 
-part proofs/twins
 part proofs/search
-part proofs/walking
-
-pub type Answer = route(List<Push>) | hopeless
-
-// He can walk to the push, it doesn't jam, and it leaves the lobby `after`.
-pub spec fn is_walk_and_push(before: Lobby, push: Push, after: Lobby) -> Bool {
-  can_reach(before, push.from) and any there: Lobby {
-    there.bellhop == push.from
-      and only_bellhop_moved(before, there)
-      and pushes_to(there, push.heading, after)
-  }
-}
-
-// The game allows each of these pushes in turn, and they leave the lobby `end`.
-pub spec fn leads_to(start: Lobby, route: [Push], end: Lobby) -> Bool {
-  last = route.last() else return end == start
-  any before: Lobby {
-    leads_to(start, route[..route.size - 1], before)
-      and not before.is_cleared()
-      and is_walk_and_push(before, last, end)
-  }
-}
-
-pub spec fn clears(start: Lobby, route: [Push]) -> Bool {
-  any end: Lobby { leads_to(start, route, end) and end.is_cleared() }
-}
-
-// Nobody could clear the lobby in fewer pushes than this, however they played.
-pub spec fn needs_at_least(start: Lobby, pushes: Int) -> Bool {
-  every play: Play {
-    if is_play(start, play.positions) {
-      every now in play.positions { not now.lobby.is_cleared() or now.pushes >= pushes }
-    }
-  }
-}
-
-// One step or one push takes one lobby to the other.
-pub spec fn is_move(before: Lobby, after: Lobby) -> Bool {
-  any heading: Heading {
-    is_step(before, heading, after) or pushes_to(before, heading, after)
-  }
-}
-
-// A play that keeps no count, so that there's always room for another push at its front.
-pub spec data Ramble { lobbies: List<Lobby> }
-
-pub spec fn is_ramble(start: Lobby, lobbies: [Lobby]) -> Bool {
-  lobbies.first() == start and every i in 1..lobbies.size { is_move(lobbies[i - 1], lobbies[i]) }
-}
-
-pub spec fn cannot_be_cleared(start: Lobby) -> Bool {
-  every ramble: Ramble {
-    if is_ramble(start, ramble.lobbies) {
-      every now in ramble.lobbies { not now.is_cleared() }
-    }
-  }
-}
-
-// The same, in the game's terms.
-pub proof fn no_play_clears_it(start: Lobby, positions: [Position]) {
-  require cannot_be_cleared(start) and is_play(start, positions)
-  claim every now in positions { not now.lobby.is_cleared() }
-
-  no_ramble_clears_it(start, positions.map(now => now.lobby))
-}
-
-pub proof fn a_move_stays_hopeless(before: Lobby, after: Lobby) {
-  require cannot_be_cleared(before) and is_move(before, after)
-  claim cannot_be_cleared(after)
-
-  prove every ramble: Ramble {
-    if is_ramble(after, ramble.lobbies) {
-      every now in ramble.lobbies { not now.is_cleared() }
-    }
-  } by {
-    no_ramble_clears_it(before, [before] + ramble.lobbies)
-  }
-}
-
-pub proof fn looking_alike_stays_hopeless(one: Lobby, twin: Lobby) {
-  require cannot_be_cleared(one) and one.looks_like(twin) and one.bellhop == twin.bellhop
-  claim cannot_be_cleared(twin)
-
-  prove every ramble: Ramble {
-    every at in 0..ramble.lobbies.size {
-      if is_ramble(twin, ramble.lobbies) { not ramble.lobbies[at].is_cleared() }
-    }
-  } by {
-    a_ramble_has_hopeless_twins(one, twin, ramble.lobbies, at)
-  }
-}
-
-// What the page tells the player, on the search's word.
-pub spec fn is_right(start: Lobby, answer: Answer) -> Bool {
-  match answer {
-    :route(route) => clears(start, route) and needs_at_least(start, route.size)
-    :hopeless => cannot_be_cleared(start)
-  }
-}
-
-// With no pushes made he has only walked, and can walk back to the start.
-pub proof fn walking_keeps_the_answer(start: Lobby, now: Position, answer: Answer) {
-  require game.is_reached(start, now) and now.pushes == 0 and is_right(start, answer)
-  claim is_right(now.lobby, answer)
-
-  prove every play: Play {
-    if is_play(start, play.positions) and play.positions.last() == now {
-      is_right(now.lobby, answer)
-    }
-  } by {
-    a_play_keeps_the_answer(start, play.positions, play.positions.size - 1, answer)
-  }
-}
-
-// It can be done in this many pushes, and it can't be done in fewer.
-pub spec fn is_par(start: Lobby, par: Int) -> Bool {
-  needs_at_least(start, par)
-    and any route: List<Push> { route.size == par and clears(start, route) }
-}
 
 // A lobby that the search has come to, and the way there.
 data Node { lobby: Lobby, route: List<Push> }
@@ -277,7 +160,7 @@ fn after_push(lobby: Lobby, walk: [Heading], push: Push) -> Lobby? {
   }
 
   if lobby.turn_by(push.from, push.heading) is none {
-    proof no_wing_no_push(lobby, push)
+    proof twins.no_wing_no_push(lobby, push)
     return none
   }
 
@@ -293,11 +176,11 @@ fn after_push(lobby: Lobby, walk: [Heading], push: Push) -> Lobby? {
   spec there = next
   match try next.push(push.heading) {
     :jam(jam) => {
-      proof a_jam_stops_twins(lobby, push, there, jam)
+      proof twins.a_jam_stops_twins(lobby, push, there, jam)
       none
     }
     :turns(turns) => {
-      proof a_push_keeps_twins(lobby, push, there, turns, next)
+      proof twins.a_push_keeps_twins(lobby, push, there, turns, next)
       prove pushes_to(there, push.heading, next)
       next
     }
@@ -324,10 +207,6 @@ fn fingerprint(lobby: Lobby) -> Fingerprint {
     loads: lobby.loads.map(place),
     poses: lobby.doors.map(pose),
   }
-}
-
-fn place(load: Load) -> Cell? {
-  if load.is_delivered { none } else { load.cell }
 }
 
 // A bar looks the same after a half turn, and a cross after any turn.

@@ -1,10 +1,10 @@
 // Finds the latest of Undo's steps that the floor can be cleared from.
+import ./clearing { cannot_be_cleared, clears }
 import ./concierge
 import ./game { Game, Position, is_play }
 import ./grid { Heading }
 import ./lobby { Lobby, is_step }
 import ./reach { Push }
-import ./solver { cannot_be_cleared, clears }
 
 // How many times to press Undo, or none if no step will do, so that it has to restart.
 pub fn count_steps(take game: Game) -> Int? {
@@ -69,6 +69,6 @@ pub proof fn walking_spoils_nothing(start: Lobby, positions: [Position], at: Int
       if is_step(before, heading, after) { is_step(after, heading.reversed(), before) }
     }
 
-    solver.a_move_stays_hopeless(after, before)
+    clearing.a_move_stays_hopeless(after, before)
   }
 }

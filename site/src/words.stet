@@ -1,5 +1,6 @@
 // What the page calls things, and what it says about a game.
 import ./chain { Jam, Turn }
+import ./clearing { Answer }
 import ./dead_end { Notice }
 import ./forecast { Risk }
 import ./game { Outcome }
@@ -7,7 +8,6 @@ import ./grid { Cell }
 import ./lobby { Load, Lobby, Party }
 import ./plan { Mark }
 import ./reach { Push }
-import ./solver { Answer }
 
 pub fn door_letter(door: Int) -> Text { "{Char(u8(65 + door))}" }
 

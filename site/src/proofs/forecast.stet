@@ -27,7 +27,7 @@ proof fn a_jammed_push_is_never_made(
 }
 
 proof fn he_can_only_walk(start: Lobby, lobbies: [Lobby], at: Int) {
-  require every_push_jams(start) and solver.is_ramble(start, lobbies) and 0 <= at < lobbies.size
+  require every_push_jams(start) and clearing.is_ramble(start, lobbies) and 0 <= at < lobbies.size
   claim has_only_walked(start, lobbies[at])
 
   if at == 0 {
@@ -51,11 +51,11 @@ proof fn he_can_only_walk(start: Lobby, lobbies: [Lobby], at: Int) {
 
 proof fn being_stuck_is_hopeless(start: Lobby) {
   require every_push_jams(start) and not start.is_cleared()
-  claim solver.cannot_be_cleared(start)
+  claim clearing.cannot_be_cleared(start)
 
-  prove every ramble: solver.Ramble {
+  prove every ramble: clearing.Ramble {
     every at in 0..ramble.lobbies.size {
-      if solver.is_ramble(start, ramble.lobbies) { has_only_walked(start, ramble.lobbies[at]) }
+      if clearing.is_ramble(start, ramble.lobbies) { has_only_walked(start, ramble.lobbies[at]) }
     }
   } by {
     he_can_only_walk(start, ramble.lobbies, at)

@@ -23,6 +23,19 @@ spec fn are_breadth_first(found: [Node], done: Int) -> Bool {
   }
 }
 
+spec fn is_fingerprint(key: Fingerprint, lobby: Lobby) -> Bool {
+  key.bellhop == lobby.bellhop
+    and key.loads.size == lobby.loads.size
+    and key.poses.size == lobby.doors.size
+    and (every i in 0..lobby.loads.size { key.loads[i] == place(lobby.loads[i]) })
+    and every i in 0..lobby.doors.size { key.poses[i] == pose(lobby.doors[i]) }
+}
+
+proof fn fingerprints_tell_apart(key: Fingerprint, one: Lobby, other: Lobby) {
+  require are_one_floor(one, other) and is_fingerprint(key, one) and is_fingerprint(key, other)
+  claim are_twins(one, other)
+}
+
 spec fn has_twin(found: [Node], lobby: Lobby, pushes: Int) -> Bool {
   any node in found { are_twins(node.lobby, lobby) and node.route.size <= pushes }
 }
@@ -92,7 +105,7 @@ proof fn successors_are_enough(found: [Node], node: Node, next: [Successor]) {
     prove every other in found {
       if are_twins(other.lobby, it.lobby) { are_twins(other.lobby, after) }
     } by {
-      twins_of_twins(other.lobby, it.lobby, after)
+      twins.twins_of_twins(other.lobby, it.lobby, after)
     }
   }
 }
@@ -264,11 +277,6 @@ proof fn nothing_is_missed(start: Lobby, found: [Node]) {
   } by {
     a_ramble_stays_among(start, found, ramble.lobbies, at)
   }
-}
-
-proof fn no_ramble_clears_it(start: Lobby, lobbies: [Lobby]) {
-  require cannot_be_cleared(start) and is_ramble(start, lobbies)
-  claim every now in lobbies { not now.is_cleared() }
 }
 
 // No node is cleared, so a play that clears the lobby has gone beyond the first one that's waiting.

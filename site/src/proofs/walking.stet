@@ -1,5 +1,5 @@
 // A step can be taken back for free, so an answer that's right before one is right after it.
-part of solver
+part of clearing
 
 proof fn a_step_keeps_the_reach(before: Lobby, heading: Heading, after: Lobby, steps: [Heading]) {
   require is_step(before, heading, after)

@@ -1,8 +1,15 @@
 // Lobbies that look the same play the same, which is why the search needs only one of them.
-part of solver
+import ./chain { Jam, Turn }
+import ./clearing {
+  Ramble, a_move_stays_hopeless, cannot_be_cleared, is_move, is_ramble, no_ramble_clears_it,
+}
+import ./door { Door }
+import ./grid { Cell, Heading }
+import ./lobby { Load, Lobby, is_jammed, is_push, is_step, only_bellhop_moved, pushes_to }
+import ./reach { Push }
 
 // They have the same things, though maybe in other places.
-spec fn are_one_floor(one: Lobby, other: Lobby) -> Bool {
+pub spec fn are_one_floor(one: Lobby, other: Lobby) -> Bool {
   one.elevators == other.elevators
     and one.doors.size == other.doors.size
     and one.loads.size == other.loads.size
@@ -20,37 +27,28 @@ spec fn have_same_shapes(one: [Door], other: [Door]) -> Bool {
   one.size == other.size and every i in 0..one.size { is_same_shape(one[i], other[i]) }
 }
 
+pub fn place(load: Load) -> Cell? {
+  if load.is_delivered { none } else { load.cell }
+}
+
 // They look the same, apart from where the bellhop is.
-spec fn look_alike(one: Lobby, other: Lobby) -> Bool {
+pub spec fn look_alike(one: Lobby, other: Lobby) -> Bool {
   are_one_floor(one, other)
     and have_same_shapes(one.doors, other.doors)
     and every i in 0..one.loads.size { place(one.loads[i]) == place(other.loads[i]) }
 }
 
-spec fn are_twins(one: Lobby, other: Lobby) -> Bool {
+pub spec fn are_twins(one: Lobby, other: Lobby) -> Bool {
   one.bellhop == other.bellhop and look_alike(one, other)
 }
 
-proof fn twins_of_twins(one: Lobby, middle: Lobby, other: Lobby) {
+pub proof fn twins_of_twins(one: Lobby, middle: Lobby, other: Lobby) {
   require are_twins(one, middle) and are_twins(middle, other)
   claim are_twins(one, other)
 }
 
-spec fn is_fingerprint(key: Fingerprint, lobby: Lobby) -> Bool {
-  key.bellhop == lobby.bellhop
-    and key.loads.size == lobby.loads.size
-    and key.poses.size == lobby.doors.size
-    and (every i in 0..lobby.loads.size { key.loads[i] == place(lobby.loads[i]) })
-    and every i in 0..lobby.doors.size { key.poses[i] == pose(lobby.doors[i]) }
-}
-
-proof fn fingerprints_tell_apart(key: Fingerprint, one: Lobby, other: Lobby) {
-  require are_one_floor(one, other) and is_fingerprint(key, one) and is_fingerprint(key, other)
-  claim are_twins(one, other)
-}
-
 // In some lobby that looks like this one, the push would leave `after`.
-spec fn could_follow(lobby: Lobby, push: Push, after: Lobby) -> Bool {
+pub spec fn could_follow(lobby: Lobby, push: Push, after: Lobby) -> Bool {
   opaque
   any twin: Lobby {
     look_alike(lobby, twin) and twin.bellhop == push.from and pushes_to(twin, push.heading, after)
@@ -137,13 +135,13 @@ proof fn twins_end_alike(
   }
 }
 
-proof fn no_wing_no_push(start: Lobby, push: Push) {
+pub proof fn no_wing_no_push(start: Lobby, push: Push) {
   require not reach.has_a_wing(start, push)
   claim every after: Lobby { not could_follow(start, push, after) }
 }
 
 // A twin can't make a push that jams here, since its turns would be a run here too.
-proof fn a_jam_stops_twins(start: Lobby, push: Push, there: Lobby, jam: Jam) {
+pub proof fn a_jam_stops_twins(start: Lobby, push: Push, there: Lobby, jam: Jam) {
   require only_bellhop_moved(start, there)
     and there.bellhop == push.from
     and is_jammed(there, push.heading, jam)
@@ -169,7 +167,7 @@ proof fn a_jam_stops_twins(start: Lobby, push: Push, there: Lobby, jam: Jam) {
 }
 
 // A twin's push has the same turns in the same order, so it ends in a twin.
-proof fn a_push_keeps_twins(start: Lobby, push: Push, there: Lobby, turns: [Turn], end: Lobby) {
+pub proof fn a_push_keeps_twins(start: Lobby, push: Push, there: Lobby, turns: [Turn], end: Lobby) {
   require only_bellhop_moved(start, there)
     and there.bellhop == push.from
     and is_push(there, push.heading, turns, end)
@@ -271,5 +269,18 @@ proof fn a_ramble_has_hopeless_twins(one: Lobby, start: Lobby, lobbies: [Lobby],
     if are_twins(twin, lobbies[at]) and cannot_be_cleared(twin) { not twin.is_cleared() }
   } by {
     no_ramble_clears_it(twin, [twin])
+  }
+}
+
+pub proof fn looking_alike_stays_hopeless(one: Lobby, twin: Lobby) {
+  require cannot_be_cleared(one) and one.looks_like(twin) and one.bellhop == twin.bellhop
+  claim cannot_be_cleared(twin)
+
+  prove every ramble: Ramble {
+    every at in 0..ramble.lobbies.size {
+      if is_ramble(twin, ramble.lobbies) { not ramble.lobbies[at].is_cleared() }
+    }
+  } by {
+    a_ramble_has_hopeless_twins(one, twin, ramble.lobbies, at)
   }
 }
