@@ -87,20 +87,6 @@ pub spec fn is_right(start: Lobby, answer: Answer) -> Bool {
   }
 }
 
-// With no pushes made he has only walked, and can walk back to the start.
-pub proof fn walking_keeps_the_answer(start: Lobby, now: Position, answer: Answer) {
-  require game.is_reached(start, now) and now.pushes == 0 and is_right(start, answer)
-  claim is_right(now.lobby, answer)
-
-  prove every play: Play {
-    if is_play(start, play.positions) and play.positions.last() == now {
-      is_right(now.lobby, answer)
-    }
-  } by {
-    a_play_keeps_the_answer(start, play.positions, play.positions.size - 1, answer)
-  }
-}
-
 // It can be done in this many pushes, and it can't be done in fewer.
 pub spec fn is_par(start: Lobby, par: Int) -> Bool {
   needs_at_least(start, par)

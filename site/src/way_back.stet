@@ -1,9 +1,8 @@
 // Finds the latest of Undo's steps that the floor can be cleared from.
-import ./clearing { cannot_be_cleared, clears }
+import ./clearing { clears }
 import ./concierge
-import ./game { Game, Position, is_play }
-import ./grid { Heading }
-import ./lobby { Lobby, is_step }
+import ./game { Game, Position }
+import ./lobby { Lobby }
 import ./reach { Push }
 
 // How many times to press Undo, or none if no step will do, so that it has to restart.
@@ -48,27 +47,7 @@ pub fn count_steps(take game: Game) -> Int? {
   none
 }
 
+// A step with no pushes needs no search, by `clearing.walking_keeps_the_answer`.
 spec fn will_do(step: Position) -> Bool {
   step.pushes == 0 or any route: List<Push> { clears(step.lobby, route) }
-}
-
-// A step with no pushes needs no search. He has only walked, so he can walk back to the start.
-pub proof fn walking_spoils_nothing(start: Lobby, positions: [Position], at: Int) {
-  require is_play(start, positions) and 0 <= at < positions.size
-  claim positions[at].pushes >= 0
-  claim if positions[at].pushes == 0 and cannot_be_cleared(positions[at].lobby) {
-    cannot_be_cleared(start)
-  }
-
-  if at == 0 { return }
-  walking_spoils_nothing(start, positions, at - 1)
-  spec before = positions[at - 1].lobby
-  spec after = positions[at].lobby
-  if positions[at].pushes == 0 and cannot_be_cleared(after) {
-    prove every heading: Heading {
-      if is_step(before, heading, after) { is_step(after, heading.reversed(), before) }
-    }
-
-    clearing.a_move_stays_hopeless(after, before)
-  }
 }

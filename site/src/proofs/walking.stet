@@ -1,4 +1,4 @@
-// A step can be taken back for free, so an answer that's right before one is right after it.
+// Walking changes no answer about a lobby, since a step can be taken back for free.
 part of clearing
 
 proof fn a_step_keeps_the_reach(before: Lobby, heading: Heading, after: Lobby, steps: [Heading]) {
@@ -72,10 +72,12 @@ proof fn a_step_keeps_the_answer(before: Lobby, heading: Heading, after: Lobby, 
   }
 }
 
-proof fn a_play_keeps_the_answer(start: Lobby, positions: [Position], at: Int, answer: Answer) {
-  require is_play(start, positions) and 0 <= at < positions.size and is_right(start, answer)
+pub proof fn a_play_keeps_the_answer(start: Lobby, positions: [Position], at: Int, answer: Answer) {
+  require is_play(start, positions) and 0 <= at < positions.size
   claim positions[at].pushes >= 0
-  claim if positions[at].pushes == 0 { is_right(positions[at].lobby, answer) }
+  claim if positions[at].pushes == 0 {
+    is_right(positions[at].lobby, answer) == is_right(start, answer)
+  }
 
   if at == 0 { return }
   a_play_keeps_the_answer(start, positions, at - 1, answer)
@@ -83,9 +85,28 @@ proof fn a_play_keeps_the_answer(start: Lobby, positions: [Position], at: Int, a
   spec after = positions[at].lobby
   if positions[at].pushes == 0 {
     prove every heading: Heading {
-      if is_step(before, heading, after) { is_right(after, answer) }
+      if is_step(before, heading, after) { is_right(after, answer) == is_right(before, answer) }
     } by {
-      a_step_keeps_the_answer(before, heading, after, answer)
+      if is_right(before, answer) {
+        a_step_keeps_the_answer(before, heading, after, answer)
+      } else if is_right(after, answer) {
+        a_step_keeps_the_answer(after, heading.reversed(), before, answer)
+      }
     }
+  }
+}
+
+// With no pushes made he has only walked, and can walk back. So a route from the start is one from
+// here, and it's only hopeless here if it was at the start.
+pub proof fn walking_keeps_the_answer(start: Lobby, now: Position, answer: Answer) {
+  require game.is_reached(start, now) and now.pushes == 0
+  claim is_right(now.lobby, answer) == is_right(start, answer)
+
+  prove every play: Play {
+    if is_play(start, play.positions) and play.positions.last() == now {
+      is_right(now.lobby, answer) == is_right(start, answer)
+    }
+  } by {
+    a_play_keeps_the_answer(start, play.positions, play.positions.size - 1, answer)
   }
 }
