@@ -54,12 +54,9 @@ fn DeadEnd.is_walk_from(self, lobby: Lobby) -> Bool {
 // He stays where he is if he can't get there.
 fn DeadEnd.walk_to(edit self, cell: Cell) {
   steps = reach.walks(@lobby).get(cell) else return
-  for heading in steps {
-    spec before = @lobby
-    if @lobby.walk(heading) {
-      proof clearing.a_move_stays_hopeless(before, @lobby)
-    }
-  }
+  spec before = @lobby
+  reach.follow(edit @lobby, steps)
+  proof clearing.a_walk_stays_hopeless(before, steps, @lobby)
 }
 
 fn DeadEnd.make_push(edit self, push: Push) {

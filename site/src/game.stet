@@ -3,7 +3,7 @@ import json { Json }
 import ./chain { Jam, Turn }
 import ./grid { Cell, Heading }
 import ./lobby { Load, Lobby, can_step, faces_a_wing, is_jammed, is_push, is_step, pushes_to }
-import ./reach { can_reach, walk_end }
+import ./reach { can_reach }
 
 part proofs/game
 
@@ -206,18 +206,9 @@ pub fn Game.walk_to(edit self, cell: Cell) -> Bool {
   if @now.lobby.bellhop == cell { return true }
   if @now.lobby.is_cleared() { return false }
   steps = reach.walks(@now.lobby).get(cell) else return false
-  for at, heading in steps {
-    invariant identical(self, Game { ..old self, now: @now }) and @now.pushes == old @now.pushes
-    invariant lobby.only_bellhop_moved(was, @now.lobby) and is_reached(@start.lobby, @now)
-    invariant if walk_end(was, steps[..at]) is some(end) { @now.lobby.bellhop == end }
-
-    prove steps[..at + 1][..at] == steps[..at]
-    spec before = @now
-    if @now.lobby.walk(heading) {
-      proof a_move_reaches(@start.lobby, before, @now)
-    }
-  }
-
+  spec before = @now
+  reach.follow(edit @now.lobby, steps)
+  proof a_walk_reaches(@start.lobby, before, steps, @now)
   true
 }
 

@@ -1,7 +1,7 @@
 // Where the bellhop can get to without a push, and what he can push from there.
 import ./chain { Reaction }
 import ./grid { Cell, Heading }
-import ./lobby { Lobby, can_step, is_floor, only_bellhop_moved, pushes_to }
+import ./lobby { Lobby, can_step, is_floor, is_step, only_bellhop_moved, pushes_to }
 
 part proofs/reach
 
@@ -70,6 +70,34 @@ pub fn walks(lobby: Lobby) -> Map<Cell, List<Heading>> {
   found
 }
 
+// The rules allow each of these steps in turn, and they leave the lobby `end`.
+pub spec fn walks_to(start: Lobby, steps: [Heading], end: Lobby) -> Bool {
+  last = steps.last() else return end == start
+  any before: Lobby {
+    walks_to(start, steps[..steps.size - 1], before) and is_step(before, last, end)
+  }
+}
+
+// Takes the bellhop along a walk that nothing blocks, such as one from `walks`.
+pub fn follow(edit lobby: Lobby, steps: [Heading]) {
+  proved require walk_end(lobby, steps) is not none
+  claim lobby.bellhop == walk_end(old lobby, steps) and only_bellhop_moved(old lobby, lobby)
+  claim walks_to(old lobby, steps, lobby)
+
+  for at, heading in steps {
+    invariant lobby.bellhop == walk_end(old lobby, steps[..at])
+      and only_bellhop_moved(old lobby, lobby)
+    invariant walks_to(old lobby, steps[..at], lobby)
+
+    proof no_step_is_blocked(old lobby, steps, at + 1)
+
+    // Both specs take a walk's last step off, so they need to know that this leaves the walk so
+    // far.
+    prove steps[..at + 1][..at] == steps[..at]
+    _ = lobby.walk(heading)
+  }
+}
+
 // These are the arrows that the page offers.
 pub fn pushes(lobby: Lobby) -> List<Push> {
   claim every push: Push {
@@ -115,14 +143,6 @@ pub spec fn is_walk_and_push(before: Lobby, push: Push, after: Lobby) -> Bool {
 pub fn make_push(edit lobby: Lobby, push: Push) -> Reaction? {
   claim if result is some(:turns(_)) { is_walk_and_push(old lobby, push, lobby) }
 
-  steps = try walks(lobby).get(push.from)
-  for at, heading in steps {
-    invariant only_bellhop_moved(old lobby, lobby)
-    invariant if walk_end(old lobby, steps[..at]) is some(cell) { lobby.bellhop == cell }
-
-    prove steps[..at + 1][..at] == steps[..at]
-    _ = lobby.walk(heading)
-  }
-
+  follow(edit lobby, try walks(lobby).get(push.from))
   lobby.push(push.heading)
 }

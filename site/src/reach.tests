@@ -13,6 +13,15 @@ test "he walks until a wing stops him, and can push each wing on the way" {
     == [(0, :south), (1, :south), (2, :east)]
 }
 
+test "each walk that's found takes him to its cell, and moves nothing else" {
+  start = lobby_of(two_bars)
+  for cell, steps in walks(start) {
+    var lobby = copy start
+    follow(edit lobby, steps)
+    expect lobby.bellhop == cell and lobby.doors == start.doors and lobby.loads == start.loads
+  }
+}
+
 test "a push that's out of reach does nothing" {
   var lobby = lobby_of(two_bars)
   expect make_push(edit lobby, Push { from: Cell { x: 3, y: 0 }, heading: :west }) is none

@@ -165,14 +165,7 @@ fn after_push(lobby: Lobby, walk: [Heading], push: Push) -> Lobby? {
   }
 
   var next = lobby
-  for at, step in walk {
-    invariant only_bellhop_moved(lobby, next)
-    invariant if walk_end(lobby, walk[..at]) is some(cell) { next.bellhop == cell }
-
-    prove walk[..at + 1][..at] == walk[..at]
-    _ = next.walk(step)
-  }
-
+  reach.follow(edit next, walk)
   spec there = next
   match try next.push(push.heading) {
     :jam(jam) => {

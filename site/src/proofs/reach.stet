@@ -15,6 +15,13 @@ proof fn walks_stay_within(lobby: Lobby, found: Map<Cell, List<Heading>>, steps:
   if steps.size > 0 { walks_stay_within(lobby, found, steps[..steps.size - 1]) }
 }
 
+proof fn no_step_is_blocked(lobby: Lobby, steps: [Heading], count: Int) {
+  require walk_end(lobby, steps) is not none and 0 <= count <= steps.size
+  claim walk_end(lobby, steps[..count]) is not none
+
+  if count < steps.size { no_step_is_blocked(lobby, steps[..steps.size - 1], count) }
+}
+
 pub proof fn walking_reaches(lobby: Lobby, steps: [Heading], cell: Cell) {
   require walk_end(lobby, steps) == cell
   claim can_reach(lobby, cell)

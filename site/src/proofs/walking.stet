@@ -1,6 +1,22 @@
 // Walking changes no answer about a lobby, since a step can be taken back for free.
 part of clearing
 
+pub proof fn a_walk_stays_hopeless(before: Lobby, steps: [Heading], after: Lobby) {
+  require cannot_be_cleared(before) and reach.walks_to(before, steps, after)
+  claim cannot_be_cleared(after)
+
+  last = steps.last() else return
+  spec earlier = steps[..steps.size - 1]
+  prove every between: Lobby {
+    if reach.walks_to(before, earlier, between) and is_step(between, last, after) {
+      cannot_be_cleared(after)
+    }
+  } by {
+    a_walk_stays_hopeless(before, earlier, between)
+    a_move_stays_hopeless(between, after)
+  }
+}
+
 proof fn a_step_keeps_the_reach(before: Lobby, heading: Heading, after: Lobby, steps: [Heading]) {
   require is_step(before, heading, after)
   claim if walk_end(before, steps) is some(cell) { can_reach(after, cell) }
