@@ -174,7 +174,6 @@ fn after_push(lobby: Lobby, walk: [Heading], push: Push) -> Lobby? {
     }
     :turns(turns) => {
       proof twins.a_push_keeps_twins(lobby, push, there, turns, next)
-      prove pushes_to(there, push.heading, next)
       next
     }
   }

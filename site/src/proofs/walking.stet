@@ -104,6 +104,7 @@ pub proof fn a_play_keeps_the_answer(start: Lobby, positions: [Position], at: In
       if is_step(before, heading, after) { is_right(after, answer) == is_right(before, answer) }
     } by {
       if is_right(before, answer) {
+        // The step carries an answer forward, and the reverse step carries one back.
         a_step_keeps_the_answer(before, heading, after, answer)
       } else if is_right(after, answer) {
         a_step_keeps_the_answer(after, heading.reversed(), before, answer)
