@@ -28,8 +28,3 @@ h3 { color: var(--brass-light); font: 400 1.7rem var(--font-heading) }
 p { color: var(--cream-dim) }
 .top { flex-basis: 100% }
 .choices { display: flex; flex-wrap: wrap; justify-content: center; gap: .6rem; margin-top: .3rem }
-
-/* On a short phone it's taller than the lobby, so it takes the notice's empty row too. */
-@media (max-width: 760px) and (orientation: portrait) and (max-height: 760px) {
-  .ending { top: calc(50% + 1.5rem); padding-block: 1.2rem }
-}

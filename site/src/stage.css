@@ -1,3 +1,4 @@
+/* What a smaller screen changes is at the end of style.css. */
 .stage {
   /* The notice's row and its gap come out of the lobby's height, so they push nothing off a screen. */
   --notice: 2.25rem;
@@ -58,47 +59,3 @@ hgroup { display: grid; gap: 0 }
 
 .way-out:has(.foresight) { position: relative }
 .way-out:has(button) .foresight { bottom: calc(100% + .1rem) }
-
-/* Words that took a second line would move the lobby, just as a hint brought Way back. */
-@media (max-width: 960px) {
-  .report { min-height: 3em }
-}
-
-@media (max-width: 760px), (orientation: landscape) and (max-height: 560px) {
-  .stage { --notice: 2.75rem }
-  .notice { font-size: .92rem }
-}
-
-@media (max-width: 760px) {
-  .stage { grid-template-rows: auto minmax(9rem, calc(min(100vw, 56dvh) - var(--taken))) var(--notice) auto auto }
-}
-
-/* On a phone held upright, the lobby gives up whatever height the buttons need to be on the screen. */
-@media (max-width: 760px) and (orientation: portrait) {
-  .stage { max-height: calc(100dvh - 5rem) }
-}
-
-/* If it's short, the rest close up first. The words have three lines, so as not to squeeze the lobby. */
-@media (max-width: 760px) and (orientation: portrait) and (max-height: 760px) {
-  .stage { gap: .25rem; max-height: calc(100dvh - 4.2rem) }
-  header { gap: .2rem .5rem }
-  h2 { font-size: 1.3rem }
-  .story, .report { line-height: 1.2 }
-  .report { min-height: 3.6em; align-content: center }
-}
-
-/* On a phone held sideways, the lobby has the height that the marquee leaves, with the rest beside it. */
-@media (orientation: landscape) and (max-height: 560px) {
-  .stage {
-    grid-template: minmax(0, auto) minmax(var(--notice), 1fr) auto auto / minmax(0, 1fr) clamp(19rem, 42%, 22rem);
-    gap: .4rem 1rem;
-    height: calc(100dvh - 4.2rem);
-  }
-
-  .room { grid-area: 1 / 1 / -1 }
-  header { column-gap: .5rem; overflow-y: auto }
-  h2 { font-size: 1.2rem }
-  .score div { padding-inline: .5rem }
-  .score dd { font-size: 1.4rem }
-  .way-out { align-self: end; height: var(--notice) }
-}
